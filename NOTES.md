@@ -1,0 +1,14 @@
+# Notes
+
+## Open questions
+- SPEC.md doesn't say what a shared stream does once it has ended or lost its last subscriber. Here it stops, and the next subscriber starts it afresh, as in RxJS. So "once" means once for all who are subscribed at the time.
+- SPEC.md has one function carry out every kind of step, so the types can't stop it from giving a filter's answer to a map. That's taken to be a bug in the caller, and it panics.
+
+## Rules that must always hold
+1. Nothing reaches me after my stream has completed or failed, or after I've unsubscribed.
+2. I get my notifications one at a time, in order, and none is lost or repeated.
+3. Advancing the clock in one jump gives me the same notifications, with the same timestamps, as advancing it in small steps.
+4. A shared upstream handles each event once, however many of us subscribe to it.
+5. Once I've switched to a new inner stream, I never hear from the old one.
+6. A debounced value only comes after a full quiet period, or at completion, and throttled values never come closer together than the window.
+7. A timeline test passes only if the stream sent just what I drew, at the times that I drew.
