@@ -1,0 +1,174 @@
+// Runs operators, and carries events between them.
+//
+// Each subscription is a tree of nodes, with the subscriber at its root. An event is followed all
+// the way downstream before the next one is looked at. What's left to do is kept in a list, and not
+// on the call stack, so a chain of operators can be any length.
+
+import sorted { SortedSet }
+
+import ./events { Event, Notification }
+import ./inboxes { Inboxes, Subscriber }
+import ./operators { Operator, Reaction }
+import ./steps { Steps }
+import ./streams { Input, Stream }
+
+// Nodes are numbered in the order that they start, and a number is never used again. So work that's
+// left over for a node that has stopped finds nothing, and is dropped.
+type NodeId = Size
+
+// A running operator.
+type Node<V: Owned + Copy, E: Owned + Copy, Tag: Owned + Copy> {
+  operator: Operator<V, E, Tag>,
+  target: Target,
+  upstreams: List<NodeId> = [],
+}
+
+// Where a node's events go.
+type Target = subscriber(Subscriber) | node(NodeId)
+
+type Work<V: Owned + Copy, E: Owned + Copy, Tag: Owned + Copy> =
+  | start(Stream<V, E, Tag>, Target)
+  | send(NodeId, Event<V, E>)  // The node is the sender.
+
+type InputState<V: Owned + Copy, E: Owned + Copy> {
+  listeners: SortedSet<NodeId> = SortedSet.new(),
+  ending: Event<V, E>? = none,
+}
+
+pub type Engine<V: Owned + Copy, E: Owned + Copy, Tag: Owned + Copy> {
+  nodes: Map<NodeId, Node<V, E, Tag>> = Map(),
+  next_id: NodeId = 0,
+  inputs: List<InputState<V, E>> = [],
+  roots: Map<Subscriber, NodeId> = Map(),
+  inboxes: Inboxes<V, E> = Inboxes.new(),
+  work: List<Work<V, E, Tag>> = [],  // The last item is done first. It's empty between calls.
+}
+
+pub fn Engine.new() -> Engine<V, E, Tag> { Engine {} }
+
+pub fn Engine.add_input(edit self) -> Input<V, E, Tag> {
+  @inputs.push(InputState {})
+  Input { index: @inputs.size - 1 }
+}
+
+pub fn Engine.has_ended(self, input: Input<V, E, Tag>) -> Bool {
+  @inputs[input.index].ending is not none
+}
+
+pub fn Engine.is_observed(self, input: Input<V, E, Tag>) -> Bool {
+  not @inputs[input.index].listeners.is_empty()
+}
+
+pub fn Engine.feed(
+  edit self,
+  input: Input<V, E, Tag>,
+  event: Event<V, E>,
+  now: Duration,
+  steps: Steps<V, E, Tag>,
+) {
+  edit state = @inputs[input.index]
+  if event.is_ending() { state.ending = event }
+  for listener in state.listeners.iter().descending() { @work.push(:send(listener, event)) }
+  @finish_work(now, steps)
+}
+
+pub fn Engine.subscribe(
+  edit self,
+  stream: Stream<V, E, Tag>,
+  now: Duration,
+  steps: Steps<V, E, Tag>,
+) -> Subscriber {
+  subscriber = @inboxes.add()
+  @start(stream, :subscriber(subscriber))
+  @finish_work(now, steps)
+  subscriber
+}
+
+pub fn Engine.unsubscribe(edit self, subscriber: Subscriber) {
+  @inboxes.close(subscriber)
+  if @roots.swap_remove(subscriber) is some(root) { @stop(root) }
+}
+
+pub fn Engine.is_subscribed(self, subscriber: Subscriber) -> Bool { @inboxes.is_open(subscriber) }
+
+pub fn Engine.collect(edit self, subscriber: Subscriber) -> List<Notification<V, E>> {
+  @inboxes.collect(subscriber)
+}
+
+pub fn Engine.notified(self) -> List<Subscriber> { @inboxes.notified() }
+
+fn Engine.finish_work(edit self, now: Duration, steps: Steps<V, E, Tag>) {
+  while @work.pop() is some(work) {
+    match take work {
+      :start(stream, target) => @start(stream, target)
+      :send(sender, event) => @send(sender, event, now, steps)
+    }
+  }
+}
+
+// Starts a stream's last operator, and leaves its upstreams as work to do.
+fn Engine.start(edit self, stream: Stream<V, E, Tag>, target: Target) {
+  id = @next_id
+  match target {
+    :subscriber(subscriber) => @roots[subscriber] = id
+    :node(downstream) => @nodes[downstream].upstreams.push(id)
+  }
+
+  @next_id += 1
+  @nodes[id] = Node { operator: stream.plan.operator, target }
+  if stream.plan.operator is :input(input) { @listen_to_input(id, input) }
+  for upstream in reverse stream.plan.upstreams { @work.push(:start(upstream, :node(id))) }
+}
+
+fn Engine.listen_to_input(edit self, id: NodeId, input: Size) {
+  edit state = @inputs[input]
+  if state.ending is some(ending) {
+    @work.push(:send(id, ending))
+  } else {
+    _ = state.listeners.add(id)
+  }
+}
+
+// Stops a node and everything upstream of it.
+fn Engine.stop(edit self, root: NodeId) {
+  var doomed: List<NodeId> = [root]
+  while doomed.pop() is some(id) {
+    node = @nodes.swap_remove(id) else continue
+    if node.operator is :input(input) { _ = @inputs[input].listeners.remove(id) }
+    doomed.extend(node.upstreams)
+  }
+}
+
+fn Engine.send(
+  edit self,
+  sender: NodeId,
+  take event: Event<V, E>,
+  now: Duration,
+  steps: Steps<V, E, Tag>,
+) {
+  target = @nodes.get(sender)?.target else return
+  if event.is_ending() { @stop(sender) }
+
+  match target {
+    :subscriber(subscriber) => {
+      if event.is_ending() { _ = @roots.swap_remove(subscriber) }
+      @inboxes.deliver(subscriber, Notification { at: now, event })
+    }
+    :node(id) => {
+      reaction: Reaction<V, E, Tag> = match take event {
+        :next(value) => @nodes[id].operator.on_value(value, steps)
+        :complete => :send(:complete)
+        :error(error) => :send(:error(error))
+      }
+
+      @carry_out(id, reaction)
+    }
+  }
+}
+
+fn Engine.carry_out(edit self, id: NodeId, take reaction: Reaction<V, E, Tag>) {
+  match take reaction {
+    :nothing => {}
+    :send(event) => @work.push(:send(id, event))
+  }
+}

@@ -1,0 +1,41 @@
+// Describes streams. A description does nothing by itself: a network starts a fresh copy of its
+// operators for each subscription.
+
+import ./operators { Operator }
+
+// A stream of values of type V, which may fail with an E. Its custom steps are named by Tags. It's
+// immutable, and copying it takes constant time.
+pub type Stream<V: Owned + Copy, E: Owned + Copy, Tag: Owned + Copy> {
+  internal plan: Frozen<Plan<V, E, Tag>>,
+}
+
+internal data Plan<V: Owned + Copy, E: Owned + Copy, Tag: Owned + Copy> {
+  operator: Operator<V, E, Tag>,  // In the state that it starts in.
+  upstreams: List<Stream<V, E, Tag>>,
+}
+
+internal fn Stream.from(
+  take operator: Operator<V, E, Tag>,
+  take upstreams: List<Stream<V, E, Tag>> = [],
+) -> Stream<V, E, Tag> {
+  Stream { plan: Frozen.of(Plan { operator, upstreams }) }
+}
+
+// A place to push events into. Use it only with the network that it came from, or a copy of that.
+pub type Input<V: Owned + Copy, E: Owned + Copy, Tag: Owned + Copy> { internal index: Size }
+
+// The events that are pushed in while you're subscribed. If the input has already ended, it tells
+// you how at once.
+pub fn Input.stream(self) -> Stream<V, E, Tag> { Stream.from(:input(@index)) }
+
+// Replaces each value. The step is given `[value]`, and answers `:value`.
+pub fn Stream.map(self, take tag: Tag) -> Stream<V, E, Tag> { Stream.from(:map(tag), [self]) }
+
+// Keeps some of the values. The step is given `[value]`, and answers `:keep`.
+pub fn Stream.filter(self, take tag: Tag) -> Stream<V, E, Tag> { Stream.from(:filter(tag), [self]) }
+
+// Sends a running total after each value. The step is given `[total, value]`, and answers `:value`
+// with the new total. The seed is the first total, and isn't sent.
+pub fn Stream.scan(self, take seed: V, take tag: Tag) -> Stream<V, E, Tag> {
+  Stream.from(:scan(tag, seed), [self])
+}

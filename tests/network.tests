@@ -1,0 +1,93 @@
+import reactive { InputEnded }
+import runtime
+import sim
+import tasks
+
+import ./numbers { NumberEvent, NumberNetwork, events, steps }
+
+test "values flow through filter, map and scan" {
+  var network = NumberNetwork.new()
+  input = network.input()
+  totals = network.subscribe(input.stream().filter(:is_odd).map(:plus(10)).scan(100, :sum), steps)
+  for value in [1, 2, 3] { network.push(input, value, steps) }
+  expect events(network.collect(totals)) == [:next(111), :next(124)]
+  expect network.collect(totals) == []
+}
+
+test "each subscriber has its own state, and only hears what comes after it subscribes" {
+  var network = NumberNetwork.new()
+  input = network.input()
+  totals = input.stream().scan(0, :sum)
+  early = network.subscribe(totals, steps)
+  network.push(input, 1, steps)
+  late = network.subscribe(totals, steps)
+  expect network.notified() == [early]
+
+  network.push(input, 2, steps)
+  expect events(network.collect(early)) == [:next(1), :next(3)]
+  expect events(network.collect(late)) == [:next(2)]
+}
+
+test "an input ends once, and tells late subscribers how" {
+  ending = each(NumberEvent.complete, :error(:broken))
+  var network = NumberNetwork.new()
+  input = network.input()
+  early = network.subscribe(input.stream().map(:plus(1)), steps)
+  network.push_event(input, ending, steps)
+  expect network.push(input, 1, steps) fails InputEnded {}
+  expect network.push_event(input, :complete, steps) fails InputEnded {}
+
+  late = network.subscribe(input.stream(), steps)
+  for subscriber in [early, late] {
+    expect not network.is_subscribed(subscriber)
+    expect events(network.collect(subscriber)) == [ending]
+  }
+}
+
+test "a step's error ends only the subscription that it's in" {
+  var network = NumberNetwork.new()
+  input = network.input()
+  limited = network.subscribe(input.stream().scan(0, :at_most(5)), steps)
+  other = network.subscribe(input.stream(), steps)
+  for value in [4, 2, 1] { network.push(input, value, steps) }
+  expect events(network.collect(limited)) == [:next(4), :error(:too_big)]
+  expect events(network.collect(other)) == [:next(4), :next(2), :next(1)]
+}
+
+test "unsubscribing hands over what had arrived, and nothing follows" {
+  var network = NumberNetwork.new()
+  input = network.input()
+  subscriber = network.subscribe(input.stream().map(:plus(1)), steps)
+  network.push(input, 1, steps)
+  expect network.is_observed(input) and network.is_subscribed(subscriber)
+
+  expect events(network.unsubscribe(subscriber)) == [:next(2)]
+  expect not network.is_observed(input) and not network.is_subscribed(subscriber)
+  network.push(input, 2, steps)
+  expect network.collect(subscriber) == [] and network.unsubscribe(subscriber) == []
+}
+
+test "a copy of a network goes on by itself" {
+  var network = NumberNetwork.new()
+  input = network.input()
+  totals = network.subscribe(input.stream().scan(0, :sum), steps)
+  network.push(input, 1, steps)
+
+  var snapshot = copy network
+  network.push(input, 10, steps)
+  snapshot.push(input, 20, steps)
+  expect events(network.collect(totals)) == [:next(1), :next(11)]
+  expect events(snapshot.collect(totals)) == [:next(1), :next(21)]
+}
+
+test "the wrong kind of answer panics, and says which kind was needed" {
+  sim.allow_panics(1)
+  expect tasks.isolated(() => {
+    var network = NumberNetwork.new()
+    input = network.input()
+    _ = network.subscribe(input.stream().filter(:sum), steps)
+    network.push(input, 1, steps)
+  }) fails tasks.StopReport { .. }
+
+  expect runtime.last_stop()?.message == "a step for filter must answer :keep or :error"
+}

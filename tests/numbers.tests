@@ -1,0 +1,23 @@
+// Streams of numbers, and the custom steps that the tests use on them.
+
+import reactive { Answer, Event, Network, Notification, Stream }
+
+pub type Problem = broken | too_big
+pub type Step = plus(Int) | is_odd | sum | at_most(Int)
+
+pub type Numbers = Stream<Int, Problem, Step>
+pub type NumberNetwork = Network<Int, Problem, Step>
+pub type NumberEvent = Event<Int, Problem>
+
+pub fn steps(step: Step, values: [Int]) -> Answer<Int, Problem, Step> {
+  match step {
+    :plus(amount) => :value(values[0] + amount)
+    :is_odd => :keep(values[0] % 2 != 0)
+    :sum => :value(values.sum())
+    :at_most(limit) => if values.sum() <= limit { :value(values.sum()) } else { :error(:too_big) }
+  }
+}
+
+pub fn events(notifications: [Notification<Int, Problem>]) -> List<NumberEvent> {
+  notifications.map(notification => notification.event)
+}
