@@ -1,16 +1,18 @@
 // Push-based streams that run on the caller's clock.
 //
-// Describe a Stream, subscribe to it in a Network, push values in, and collect each subscriber's
-// notifications. V is your value type, E is your error type, and a Tag names one of your custom
-// steps. Each call that can run a step takes the function that carries them out.
+// Describe a Stream, subscribe to it in a Network, push values in, advance the clock, and collect
+// each subscriber's notifications. V is your value type, E is your error type, and a Tag names one
+// of your custom steps. Each call that can run a step takes the function that carries them out.
 
 pub module
 
 import ./core/engine { Engine }
 import ./core/events
 import ./core/inboxes
+import ./core/scripts
 import ./core/steps as custom
 import ./core/streams
+import ./core/times
 
 pub type Stream<V: Owned + Copy, E: Owned + Copy, Tag: Owned + Copy> = streams.Stream<V, E, Tag>
 pub type Input<V: Owned + Copy, E: Owned + Copy, Tag: Owned + Copy> = streams.Input<V, E, Tag>
@@ -19,10 +21,13 @@ pub type Answer<V: Owned + Copy, E: Owned + Copy, Tag: Owned + Copy> = custom.An
 pub type Event<V, E> = events.Event<V, E>
 pub type Notification<V, E> = events.Notification<V, E>
 pub type Subscriber = inboxes.Subscriber
+pub type BadScript = scripts.BadScript
+pub type Wait = times.Wait
+pub type Period = times.Period
 
 // All that's running. It's plain data, so a copy is a snapshot that can go on by itself.
 pub type Network<V: Owned + Copy, E: Owned + Copy, Tag: Owned + Copy> {
-  // The time since the network was made.
+  // The clock, which starts at 0s and only moves when you advance it.
   pub readonly now: Duration,
   engine: Engine<V, E, Tag>,
 }
@@ -32,6 +37,13 @@ pub data InputEnded {}
 
 InputEnded is Shown {
   fn text(self) -> Text { "the input has already completed or failed" }
+}
+
+// The time was before the network's own, so the call changed nothing.
+pub data ClockWentBack { now: Duration, requested: Duration }
+
+ClockWentBack is Shown {
+  fn text(self) -> Text { "the clock can't go back from {@now} to {@requested}" }
 }
 
 pub fn Network.new() -> Network<V, E, Tag> { Network { now: 0s, engine: Engine.new() } }
@@ -55,7 +67,7 @@ pub fn Network.push_event(
   steps: Steps<V, E, Tag>,
 ) fails InputEnded {
   if @engine.has_ended(input) { fail InputEnded {} }
-  @engine.feed(input, event, @now, steps)
+  @engine.feed(input, event, @now.micros(), steps)
 }
 
 // Starts a stream, with state of its own, for a new subscriber.
@@ -64,7 +76,7 @@ pub fn Network.subscribe(
   stream: Stream<V, E, Tag>,
   steps: Steps<V, E, Tag>,
 ) -> Subscriber {
-  @engine.subscribe(stream, @now, steps)
+  @engine.subscribe(stream, @now.micros(), steps)
 }
 
 // Ends a subscription, if it hasn't ended, and returns the notifications that it hadn't collected.
@@ -88,3 +100,15 @@ pub fn Network.collect(edit self, subscriber: Subscriber) -> List<Notification<V
 
 // Returns the subscribers that have something to collect, in the order that they subscribed.
 pub fn Network.notified(self) -> List<Subscriber> { @engine.notified() }
+
+// Moves the clock to `time`. Everything that's due up to and including that time happens on the
+// way, and is stamped with the time that it was due.
+pub fn Network.advance_to(edit self, time: Duration, steps: Steps<V, E, Tag>) fails ClockWentBack {
+  if time < @now { fail ClockWentBack { now: @now, requested: time } }
+  while @engine.next_due() is some(due) and due <= time.micros() { @engine.ring_next(steps) }
+  @now = time
+}
+
+// The next time that something is due, which is how long a real program can sleep if no input
+// comes. It's none if advancing the clock would do nothing.
+pub fn Network.next_due(self) -> Duration? { Duration.checked_from_micros(try @engine.next_due()) }

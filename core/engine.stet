@@ -11,6 +11,7 @@ import ./inboxes { Inboxes, Subscriber }
 import ./operators { Operator, Reaction }
 import ./steps { Steps }
 import ./streams { Input, Stream }
+import ./times { Time }
 
 // Nodes are numbered in the order that they start, and a number is never used again. So work that's
 // left over for a node that has stopped finds nothing, and is dropped.
@@ -21,7 +22,14 @@ type Node<V: Owned + Copy, E: Owned + Copy, Tag: Owned + Copy> {
   operator: Operator<V, E, Tag>,
   target: Target,
   upstreams: List<NodeId> = [],
+  alarm: Alarm? = none,
 }
+
+// Alarms go off in this order. A node is older than everything upstream of it, so a wait that ends
+// at some time is over before any event of that time reaches it.
+type Alarm { due: Time, node: NodeId }
+
+Alarm is Ordered
 
 // Where a node's events go.
 type Target = subscriber(Subscriber) | node(NodeId)
@@ -29,6 +37,7 @@ type Target = subscriber(Subscriber) | node(NodeId)
 type Work<V: Owned + Copy, E: Owned + Copy, Tag: Owned + Copy> =
   | start(Stream<V, E, Tag>, Target)
   | send(NodeId, Event<V, E>)  // The node is the sender.
+  | wake(NodeId)
 
 type InputState<V: Owned + Copy, E: Owned + Copy> {
   listeners: SortedSet<NodeId> = SortedSet.new(),
@@ -38,6 +47,7 @@ type InputState<V: Owned + Copy, E: Owned + Copy> {
 pub type Engine<V: Owned + Copy, E: Owned + Copy, Tag: Owned + Copy> {
   nodes: Map<NodeId, Node<V, E, Tag>> = Map(),
   next_id: NodeId = 0,
+  alarms: SortedSet<Alarm> = SortedSet.new(),
   inputs: List<InputState<V, E>> = [],
   roots: Map<Subscriber, NodeId> = Map(),
   inboxes: Inboxes<V, E> = Inboxes.new(),
@@ -63,7 +73,7 @@ pub fn Engine.feed(
   edit self,
   input: Input<V, E, Tag>,
   event: Event<V, E>,
-  now: Duration,
+  now: Time,
   steps: Steps<V, E, Tag>,
 ) {
   edit state = @inputs[input.index]
@@ -75,11 +85,11 @@ pub fn Engine.feed(
 pub fn Engine.subscribe(
   edit self,
   stream: Stream<V, E, Tag>,
-  now: Duration,
+  now: Time,
   steps: Steps<V, E, Tag>,
 ) -> Subscriber {
   subscriber = @inboxes.add()
-  @start(stream, :subscriber(subscriber))
+  @start(stream, :subscriber(subscriber), now)
   @finish_work(now, steps)
   subscriber
 }
@@ -97,17 +107,28 @@ pub fn Engine.collect(edit self, subscriber: Subscriber) -> List<Notification<V,
 
 pub fn Engine.notified(self) -> List<Subscriber> { @inboxes.notified() }
 
-fn Engine.finish_work(edit self, now: Duration, steps: Steps<V, E, Tag>) {
+pub fn Engine.next_due(self) -> Time? { @alarms.first()?.due }
+
+// Sets off the first alarm, at the time that it's due. The engine has no clock of its own and isn't
+// told how far the caller's is going, so the size of a jump can't change what happens.
+pub fn Engine.ring_next(edit self, steps: Steps<V, E, Tag>) {
+  alarm = @alarms.first() else return
+  @work.push(:wake(alarm.node))
+  @finish_work(alarm.due, steps)
+}
+
+fn Engine.finish_work(edit self, now: Time, steps: Steps<V, E, Tag>) {
   while @work.pop() is some(work) {
     match take work {
-      :start(stream, target) => @start(stream, target)
+      :start(stream, target) => @start(stream, target, now)
       :send(sender, event) => @send(sender, event, now, steps)
+      :wake(id) => @wake(id, now)
     }
   }
 }
 
 // Starts a stream's last operator, and leaves its upstreams as work to do.
-fn Engine.start(edit self, stream: Stream<V, E, Tag>, target: Target) {
+fn Engine.start(edit self, stream: Stream<V, E, Tag>, target: Target, now: Time) {
   id = @next_id
   match target {
     :subscriber(subscriber) => @roots[subscriber] = id
@@ -115,7 +136,10 @@ fn Engine.start(edit self, stream: Stream<V, E, Tag>, target: Target) {
   }
 
   @next_id += 1
-  @nodes[id] = Node { operator: stream.plan.operator, target }
+  var operator = stream.plan.operator
+  operator.start(now)
+  if operator.due() is not none { @work.push(:wake(id)) }
+  @nodes[id] = Node { operator, target }
   if stream.plan.operator is :input(input) { @listen_to_input(id, input) }
   for upstream in reverse stream.plan.upstreams { @work.push(:start(upstream, :node(id))) }
 }
@@ -135,6 +159,7 @@ fn Engine.stop(edit self, root: NodeId) {
   while doomed.pop() is some(id) {
     node = @nodes.swap_remove(id) else continue
     if node.operator is :input(input) { _ = @inputs[input].listeners.remove(id) }
+    if node.alarm is some(alarm) { _ = @alarms.remove(alarm) }
     doomed.extend(node.upstreams)
   }
 }
@@ -143,7 +168,7 @@ fn Engine.send(
   edit self,
   sender: NodeId,
   take event: Event<V, E>,
-  now: Duration,
+  now: Time,
   steps: Steps<V, E, Tag>,
 ) {
   target = @nodes.get(sender)?.target else return
@@ -152,7 +177,7 @@ fn Engine.send(
   match target {
     :subscriber(subscriber) => {
       if event.is_ending() { _ = @roots.swap_remove(subscriber) }
-      @inboxes.deliver(subscriber, Notification { at: now, event })
+      @inboxes.deliver(subscriber, Notification { at: now * 1us, event })
     }
     :node(id) => {
       reaction: Reaction<V, E, Tag> = match take event {
@@ -164,6 +189,26 @@ fn Engine.send(
       @carry_out(id, reaction)
     }
   }
+}
+
+// Lets a node send the next thing that it has due, and comes back to it once that has gone through.
+fn Engine.wake(edit self, id: NodeId, now: Time) {
+  edit node = @nodes.get(id) else return
+  if node.operator.due() is some(due) and due <= now {
+    @work.push(:wake(id))
+    @carry_out(id, node.operator.on_alarm())
+  } else {
+    @reset_alarm(id)
+  }
+}
+
+fn Engine.reset_alarm(edit self, id: NodeId) {
+  edit node = @nodes[id]
+  wanted = node.operator.due().map(due => Alarm { due, node: id })
+  if wanted == node.alarm { return }
+  if node.alarm is some(alarm) { _ = @alarms.remove(alarm) }
+  if wanted is some(alarm) { _ = @alarms.add(alarm) }
+  node.alarm = wanted
 }
 
 fn Engine.carry_out(edit self, id: NodeId, take reaction: Reaction<V, E, Tag>) {

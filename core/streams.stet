@@ -1,7 +1,10 @@
 // Describes streams. A description does nothing by itself: a network starts a fresh copy of its
 // operators for each subscription.
 
-import ./operators { Operator }
+import ./events { Notification }
+import ./operators { Interval, Operator }
+import ./scripts { BadScript, Script }
+import ./times { Period, Wait }
 
 // A stream of values of type V, which may fail with an E. Its custom steps are named by Tags. It's
 // immutable, and copying it takes constant time.
@@ -27,6 +30,48 @@ pub type Input<V: Owned + Copy, E: Owned + Copy, Tag: Owned + Copy> { internal i
 // The events that are pushed in while you're subscribed. If the input has already ended, it tells
 // you how at once.
 pub fn Input.stream(self) -> Stream<V, E, Tag> { Stream.from(:input(@index)) }
+
+// Plays these notifications to each subscriber, with their times counted from when it subscribes.
+pub fn Stream.script(take notifications: List<Notification<V, E>>) -> Stream<V, E, Tag>
+    fails BadScript {
+  scripts.check(notifications)
+  Stream.playing(notifications)
+}
+
+fn Stream.playing(take notifications: List<Notification<V, E>>) -> Stream<V, E, Tag> {
+  Stream.from(:script(Script.new(notifications)))
+}
+
+// Sends these values at once, and completes.
+pub fn Stream.of(values: [V]) -> Stream<V, E, Tag> {
+  var notifications = values.map(value => Notification<V, E> { at: 0s, event: :next(value) })
+  notifications.push(Notification { at: 0s, event: :complete })
+  Stream.playing(notifications)
+}
+
+// Completes at once.
+pub fn Stream.empty() -> Stream<V, E, Tag> { Stream.of([]) }
+
+// Fails at once.
+pub fn Stream.failed(take error: E) -> Stream<V, E, Tag> {
+  Stream.playing([Notification { at: 0s, event: :error(error) }])
+}
+
+// Sends nothing, and never ends.
+pub fn Stream.silent() -> Stream<V, E, Tag> { Stream.playing([]) }
+
+// Sends one value after a wait, and completes.
+pub fn Stream.timer(wait: Wait, take value: V) -> Stream<V, E, Tag> {
+  Stream.playing([
+    Notification { at: wait, event: :next(value) },
+    Notification { at: wait, event: :complete },
+  ])
+}
+
+// Sends the value at the end of each period, and never ends.
+pub fn Stream.interval(period: Period, take value: V) -> Stream<V, E, Tag> {
+  Stream.from(:interval(Interval { period, value }))
+}
 
 // Replaces each value. The step is given `[value]`, and answers `:value`.
 pub fn Stream.map(self, take tag: Tag) -> Stream<V, E, Tag> { Stream.from(:map(tag), [self]) }

@@ -21,3 +21,7 @@ pub fn steps(step: Step, values: [Int]) -> Answer<Int, Problem, Step> {
 pub fn events(notifications: [Notification<Int, Problem>]) -> List<NumberEvent> {
   notifications.map(notification => notification.event)
 }
+
+pub fn at(time: Duration, event: NumberEvent) -> Notification<Int, Problem> {
+  Notification { at: time, event }
+}
