@@ -1,6 +1,7 @@
 // Streams of numbers, and the custom steps that the tests use on them.
 
 import reactive { Answer, Event, Network, Notification, Stream }
+import reactive/timelines { Notation }
 
 pub type Problem = broken | too_big
 pub type Step = plus(Int) | is_odd | sum | at_most(Int)
@@ -24,4 +25,10 @@ pub fn events(notifications: [Notification<Int, Problem>]) -> List<NumberEvent> 
 
 pub fn at(time: Duration, event: NumberEvent) -> Notification<Int, Problem> {
   Notification { at: time, event }
+}
+
+// A frame is 10ms, a digit stands for itself, and # and % are the two errors.
+pub fn digits() -> Notation<Int, Problem> {
+  values = List.filled_by(10, n => (Char(u8('0' + n)), Int(n)))
+  Notation.new(10ms, values, errors: [('#', :broken), ('%', :too_big)])
 }
