@@ -48,6 +48,7 @@ pub table Flaw   | message: Str {
   bad_group      | "a group is one or more events between a pair of parentheses"
   after_ending   | "nothing can follow a completion, an error or a !"
   late_subscribe | "a ^ has to come before everything else"
+  not_a_source   | "an input has no ^ or !, since those mark a subscriber"
   too_long       | "this is past the end of the clock's range"
 }
 
@@ -90,6 +91,15 @@ pub fn Notation.read(self, text: Str) -> Timeline<V, E> fails BadTimeline {
   }
 
   timeline
+}
+
+// Reads the timeline of something that sends, as `Stream.script` takes it.
+pub fn Notation.read_source(self, text: Str) -> List<Notification<V, E>> fails BadTimeline {
+  if text.char_list().find_where(c => c is '^' | '!') is some(index) {
+    reject(text, index + 1, :not_a_source)
+  }
+
+  @read(text).notifications
 }
 
 fn Notation.start_of(self, frame: Int) -> Duration? {

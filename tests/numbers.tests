@@ -1,6 +1,7 @@
 // Streams of numbers, and the custom steps that the tests use on them.
 
 import reactive { Answer, Event, Network, Notification, Stream }
+import reactive/benches { Bench }
 import reactive/timelines { Notation }
 
 pub type Problem = broken | too_big
@@ -32,3 +33,5 @@ pub fn digits() -> Notation<Int, Problem> {
   values = List.filled_by(10, n => (Char(u8('0' + n)), Int(n)))
   Notation.new(10ms, values, errors: [('#', :broken), ('%', :too_big)])
 }
+
+pub fn new_bench() -> Bench<Int, Problem, Step> { Bench.new(digits()) }

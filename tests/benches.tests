@@ -1,0 +1,79 @@
+import reactive/benches { Bench, Mismatch, StillRunning }
+import reactive/timelines { BadTimeline }
+
+import ./numbers { Numbers, Problem, Step, digits, new_bench, steps }
+
+test "a check passes when the stream sends what's drawn, and can be run again" {
+  var bench = new_bench()
+  numbers = bench.hot("-1-2-(35)-|")
+  bench.check(numbers.filter(:is_odd), "-1---(35)-|", steps)
+  bench.check(numbers.scan(0, :at_most(6)), "-1-3-(6%)", steps)
+}
+
+test "a late subscriber misses the start of a hot timeline, but not of a cold one" {
+  var bench = new_bench()
+  bench.check(bench.hot("1-2-3|"), "--(^2)-3|", steps)
+  bench.check(bench.cold("1-2-3|"), "--(^1)-2-3|", steps)
+}
+
+test "a subscriber still gets the events of the frame that it leaves in" {
+  var bench = new_bench()
+  bench.check(bench.hot("1-2-3|"), "1-(2!)", steps)
+  bench.check(bench.cold("1-2-3|"), "1-(2!)", steps)
+  bench.check(bench.cold("1-2-3|"), "1!", steps)
+}
+
+test "any difference in a value, a time, an order or an ending is a mismatch" {
+  wrong = each("-1(23)", "-1(23)#", "-1(32)|", "1-(23)|", "-4(23)|", "-1(23)-|", "-1(233)|", "")
+  var bench = new_bench()
+  expect bench.check(bench.hot("-1(23)|"), wrong, steps) fails Mismatch { .. }
+}
+
+test "what's sent long after the timelines end is still noticed" {
+  expect new_bench().check(Numbers.timer(1h, 1), "--", steps) fails Mismatch {
+    case: 0,
+    expected: "",
+    actual: "[360000](1|)",
+    difference: "expected nothing more, but got next(1) at 3600s",
+  }
+}
+
+test "a mismatch is exact, even where its sketches can't be" {
+  expect new_bench().check(Numbers.timer(25ms, 1), "--(1|)", steps) fails Mismatch {
+    actual: "--(1|)",
+    difference: "expected next(1) at 20ms, but got next(1) at 25ms",
+    ..,
+  }
+}
+
+test "a mismatch names its case, and lines the sketches up" {
+  var bench = new_bench()
+  numbers = bench.hot("-1-2-|")
+  var report = ""
+  bench.check_all([(numbers, "-1!"), (numbers, "--^3-|")], steps) catch e { report = "{e}" }
+  expect report == """
+    case 1: expected next(3) at 30ms, but got next(2) at 30ms
+      expected: --^3-|
+      actual:   --^2-|
+    """
+}
+
+test "an endless stream has to be unsubscribed from" {
+  bench = Bench<Int, Problem, Step>.new(digits(), overtime: 50)
+  ticks = Numbers.interval(10ms, 2)
+  bench.check(ticks, "-22(2!)", steps)
+  expect bench.check(ticks, "-2", steps) fails Mismatch { actual: "-22222222222…", .. }
+  expect bench.check(ticks.filter(:is_odd), "", steps) fails StillRunning { overtime: 50 }
+}
+
+test "overtime only counts from the last thing that's drawn" {
+  bench = Bench<Int, Problem, Step>.new(digits(), overtime: 0)
+  bench.check(bench.cold("-1-2-|"), "-1-2-|", steps)
+}
+
+test "a timeline that can't be read fails the test" {
+  var bench = new_bench()
+  expect bench.hot("-^1") fails BadTimeline { column: 2, flaw: :not_a_source, .. }
+  expect bench.cold("1!") fails BadTimeline { column: 2, flaw: :not_a_source, .. }
+  expect bench.check(Numbers.silent(), "x", steps) fails BadTimeline { flaw: :unknown_symbol, .. }
+}
