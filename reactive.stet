@@ -9,6 +9,7 @@ pub module
 import ./core/engine { Engine }
 import ./core/events
 import ./core/inboxes
+import ./core/pacing
 import ./core/scripts
 import ./core/steps as custom
 import ./core/streams
@@ -22,6 +23,7 @@ pub type Event<V, E> = events.Event<V, E>
 pub type Notification<V, E> = events.Notification<V, E>
 pub type Subscriber = inboxes.Subscriber
 pub type BadScript = scripts.BadScript
+pub type Edge = pacing.Edge
 pub type Wait = times.Wait
 pub type Period = times.Period
 

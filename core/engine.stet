@@ -180,12 +180,8 @@ fn Engine.send(
       @inboxes.deliver(subscriber, Notification { at: now * 1us, event })
     }
     :node(id) => {
-      reaction: Reaction<V, E, Tag> = match take event {
-        :next(value) => @nodes[id].operator.on_value(value, steps)
-        :complete => :send(:complete)
-        :error(error) => :send(:error(error))
-      }
-
+      reaction = @nodes[id].operator.on_event(event, now, steps)
+      @reset_alarm(id)
       @carry_out(id, reaction)
     }
   }
@@ -196,7 +192,7 @@ fn Engine.wake(edit self, id: NodeId, now: Time) {
   edit node = @nodes.get(id) else return
   if node.operator.due() is some(due) and due <= now {
     @work.push(:wake(id))
-    @carry_out(id, node.operator.on_alarm())
+    @carry_out(id, node.operator.on_alarm(now))
   } else {
     @reset_alarm(id)
   }
@@ -215,5 +211,9 @@ fn Engine.carry_out(edit self, id: NodeId, take reaction: Reaction<V, E, Tag>) {
   match take reaction {
     :nothing => {}
     :send(event) => @work.push(:send(id, event))
+    :send_and_complete(value) => {
+      @work.push(:send(id, :complete))
+      @work.push(:send(id, :next(value)))
+    }
   }
 }

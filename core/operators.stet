@@ -2,6 +2,7 @@
 // own state, and returns a reaction for the engine to carry out.
 
 import ./events { Event }
+import ./pacing { Debounce, Delay, Throttle }
 import ./scripts { Script }
 import ./steps { Answer, Steps }
 import ./times { Period, Time }
@@ -13,12 +14,16 @@ internal type Operator<V: Owned + Copy, E: Owned + Copy, Tag: Owned + Copy> =
   | map(Tag)
   | filter(Tag)
   | scan(Tag, V)
+  | debounce(Debounce<V>)
+  | throttle(Throttle<V>)
+  | delay(Delay<V, E>)
 
 internal data Interval<V: Owned + Copy> { period: Period, value: V, due: Time = 0 }
 
 internal type Reaction<V: Owned + Copy, E: Owned + Copy, Tag: Owned + Copy> =
   | nothing
   | send(Event<V, E>)
+  | send_and_complete(V)
 
 internal fn Operator.start(edit self, now: Time) {
   if edit self is :script(script) { script.start(now) }
@@ -30,28 +35,58 @@ internal fn Operator.due(self) -> Time? {
   match self {
     :script(script) => script.due()
     :interval(interval) => interval.due
+    :debounce(debounce) => debounce.due()
+    :throttle(throttle) => throttle.due()
+    :delay(delay) => delay.due()
     else => none
   }
 }
 
-internal fn Operator.on_alarm(edit self) -> Reaction<V, E, Tag> {
+internal fn Operator.on_alarm(edit self, now: Time) -> Reaction<V, E, Tag> {
   match edit self {
     :script(script) => :send(script.play_next())
     :interval(interval) => {
       interval.due += interval.period.micros()
       :send(:next(interval.value))
     }
+    :debounce(debounce) => :send(:next(debounce.release() else panic("only a held value is due")))
+    :throttle(throttle) => {
+      value = throttle.close(now) else return :nothing
+      if throttle.is_completing { :send_and_complete(value) } else { :send(:next(value)) }
+    }
+    :delay(delay) => :send(delay.release() else panic("only a held event is due"))
     else => panic("only an operator that's due gets an alarm")
   }
 }
 
-internal fn Operator.on_value(
+// Takes an event from upstream.
+internal fn Operator.on_event(
+  edit self,
+  take event: Event<V, E>,
+  now: Time,
+  steps: Steps<V, E, Tag>,
+) -> Reaction<V, E, Tag> {
+  if edit self is :delay(delay) {
+    delay.hold(event, now)
+    return :nothing
+  }
+
+  match take event {
+    :next(value) => @on_value(value, now, steps)
+    :complete => @on_complete()
+    :error(error) => :send(:error(error))
+  }
+}
+
+fn Operator.on_value(
   edit self,
   take value: V,
+  now: Time,
   steps: Steps<V, E, Tag>,
 ) -> Reaction<V, E, Tag> {
   match edit self {
     :input(_) | :script(_) | :interval(_) => panic("a source has no upstream")
+    :delay(_) => panic("on_event handles all of this operator's events")
     :map(tag) => :send(computed(steps(tag, [value])))
     :filter(tag) => filtered(steps(tag, [value]), value)
     :scan(tag, total) => {
@@ -59,6 +94,22 @@ internal fn Operator.on_value(
       if event is :next(new_total) { total = new_total }
       :send(event)
     }
+    :debounce(debounce) => {
+      debounce.hold(value, now)
+      :nothing
+    }
+    :throttle(throttle) => :send(:next(throttle.offer(value, now) else return :nothing))
+  }
+}
+
+fn Operator.on_complete(edit self) -> Reaction<V, E, Tag> {
+  match edit self {
+    :debounce(debounce) => :send_and_complete(debounce.release() else return :send(:complete))
+    :throttle(throttle) if throttle.is_holding() => {
+      throttle.is_completing = true
+      :nothing
+    }
+    else => :send(:complete)
   }
 }
 

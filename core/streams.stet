@@ -3,6 +3,7 @@
 
 import ./events { Notification }
 import ./operators { Interval, Operator }
+import ./pacing { Debounce, Delay, Edge, Throttle }
 import ./scripts { BadScript, Script }
 import ./times { Period, Wait }
 
@@ -83,4 +84,22 @@ pub fn Stream.filter(self, take tag: Tag) -> Stream<V, E, Tag> { Stream.from(:fi
 // with the new total. The seed is the first total, and isn't sent.
 pub fn Stream.scan(self, take seed: V, take tag: Tag) -> Stream<V, E, Tag> {
   Stream.from(:scan(tag, seed), [self])
+}
+
+// Sends a value once `quiet` has passed without another. Completion sends the waiting value at
+// once, and an error discards it.
+pub fn Stream.debounce(self, quiet: Wait) -> Stream<V, E, Tag> {
+  if quiet == 0s { self } else { Stream.from(:debounce(Debounce.new(quiet)), [self]) }
+}
+
+// Sends values no closer together than `window`. A value opens a window if none is open, and `edge`
+// says which of that window's values are sent. Completion waits for a trailing value to be sent,
+// and an error discards it.
+pub fn Stream.throttle(self, window: Wait, edge: Edge = :leading) -> Stream<V, E, Tag> {
+  if window == 0s { self } else { Stream.from(:throttle(Throttle.new(window, edge)), [self]) }
+}
+
+// Sends every event later, including a completion or an error.
+pub fn Stream.delay(self, wait: Wait) -> Stream<V, E, Tag> {
+  if wait == 0s { self } else { Stream.from(:delay(Delay.new(wait)), [self]) }
 }
