@@ -31,8 +31,8 @@ type Alarm { due: Time, node: NodeId }
 
 Alarm is Ordered
 
-// Where a node's events go.
-type Target = subscriber(Subscriber) | node(NodeId)
+// Where a node's events go: to a subscriber, or to one of another node's slots.
+type Target = subscriber(Subscriber) | node(NodeId, Size)
 
 type Work<V: Owned + Copy, E: Owned + Copy, Tag: Owned + Copy> =
   | start(Stream<V, E, Tag>, Target)
@@ -129,10 +129,13 @@ fn Engine.finish_work(edit self, now: Time, steps: Steps<V, E, Tag>) {
 
 // Starts a stream's last operator, and leaves its upstreams as work to do.
 fn Engine.start(edit self, stream: Stream<V, E, Tag>, target: Target, now: Time) {
+  // An earlier upstream may have ended the operator that this one was for.
+  if target is :node(downstream, _) and not @nodes.has(downstream) { return }
+
   id = @next_id
   match target {
     :subscriber(subscriber) => @roots[subscriber] = id
-    :node(downstream) => @nodes[downstream].upstreams.push(id)
+    :node(downstream, _) => @nodes[downstream].upstreams.push(id)
   }
 
   @next_id += 1
@@ -141,7 +144,9 @@ fn Engine.start(edit self, stream: Stream<V, E, Tag>, target: Target, now: Time)
   if operator.due() is not none { @work.push(:wake(id)) }
   @nodes[id] = Node { operator, target }
   if stream.plan.operator is :input(input) { @listen_to_input(id, input) }
-  for upstream in reverse stream.plan.upstreams { @work.push(:start(upstream, :node(id))) }
+  for slot, upstream in reverse stream.plan.upstreams {
+    @work.push(:start(upstream, :node(id, slot)))
+  }
 }
 
 fn Engine.listen_to_input(edit self, id: NodeId, input: Size) {
@@ -179,8 +184,8 @@ fn Engine.send(
       if event.is_ending() { _ = @roots.swap_remove(subscriber) }
       @inboxes.deliver(subscriber, Notification { at: now * 1us, event })
     }
-    :node(id) => {
-      reaction = @nodes[id].operator.on_event(event, now, steps)
+    :node(id, slot) => {
+      reaction = @nodes[id].operator.on_event(slot, event, now, steps)
       @reset_alarm(id)
       @carry_out(id, reaction)
     }

@@ -2,6 +2,7 @@
 // own state, and returns a reaction for the engine to carry out.
 
 import ./events { Event }
+import ./latest { Latest }
 import ./pacing { Debounce, Delay, Throttle }
 import ./scripts { Script }
 import ./steps { Answer, Steps }
@@ -17,8 +18,16 @@ internal type Operator<V: Owned + Copy, E: Owned + Copy, Tag: Owned + Copy> =
   | debounce(Debounce<V>)
   | throttle(Throttle<V>)
   | delay(Delay<V, E>)
+  | merge(Size)  // How many upstreams haven't completed.
+  | combine(Combine<V, Tag>)
 
 internal data Interval<V: Owned + Copy> { period: Period, value: V, due: Time = 0 }
+
+internal data Combine<V: Owned + Copy, Tag: Owned + Copy> {
+  tag: Tag,
+  latest: Latest<V>,
+  running_count: Size,
+}
 
 internal type Reaction<V: Owned + Copy, E: Owned + Copy, Tag: Owned + Copy> =
   | nothing
@@ -59,9 +68,10 @@ internal fn Operator.on_alarm(edit self, now: Time) -> Reaction<V, E, Tag> {
   }
 }
 
-// Takes an event from upstream.
+// Takes an event from one of the operator's upstreams, whose slots are numbered from 0.
 internal fn Operator.on_event(
   edit self,
+  slot: Size,
   take event: Event<V, E>,
   now: Time,
   steps: Steps<V, E, Tag>,
@@ -72,14 +82,15 @@ internal fn Operator.on_event(
   }
 
   match take event {
-    :next(value) => @on_value(value, now, steps)
-    :complete => @on_complete()
+    :next(value) => @on_value(slot, value, now, steps)
+    :complete => @on_complete(slot)
     :error(error) => :send(:error(error))
   }
 }
 
 fn Operator.on_value(
   edit self,
+  slot: Size,
   take value: V,
   now: Time,
   steps: Steps<V, E, Tag>,
@@ -99,18 +110,38 @@ fn Operator.on_value(
       :nothing
     }
     :throttle(throttle) => :send(:next(throttle.offer(value, now) else return :nothing))
+    :merge(_) => :send(:next(value))
+    :combine(combine) => {
+      combine.latest.set(slot, value)
+      values = combine.latest.values() else return :nothing
+      :send(computed(steps(combine.tag, values)))
+    }
   }
 }
 
-fn Operator.on_complete(edit self) -> Reaction<V, E, Tag> {
+fn Operator.on_complete(edit self, slot: Size) -> Reaction<V, E, Tag> {
   match edit self {
     :debounce(debounce) => :send_and_complete(debounce.release() else return :send(:complete))
     :throttle(throttle) if throttle.is_holding() => {
       throttle.is_completing = true
       :nothing
     }
+    :merge(running_count) => {
+      running_count -= 1
+      complete_if(running_count == 0)
+    }
+    :combine(combine) => {
+      combine.running_count -= 1
+      complete_if(combine.running_count == 0 or not combine.latest.has(slot))
+    }
     else => :send(:complete)
   }
+}
+
+fn complete_if<V: Owned + Copy, E: Owned + Copy, Tag: Owned + Copy>(
+  is_done: Bool,
+) -> Reaction<V, E, Tag> {
+  if is_done { :send(:complete) } else { :nothing }
 }
 
 fn computed<V: Owned + Copy, E: Owned + Copy, Tag: Owned + Copy>(
@@ -119,7 +150,7 @@ fn computed<V: Owned + Copy, E: Owned + Copy, Tag: Owned + Copy>(
   match take answer {
     :value(value) => :next(value)
     :error(error) => :error(error)
-    else => panic("a step for map or scan must answer :value or :error")
+    else => panic("a step for map, scan or combine_latest must answer :value or :error")
   }
 }
 

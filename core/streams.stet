@@ -2,7 +2,8 @@
 // operators for each subscription.
 
 import ./events { Notification }
-import ./operators { Interval, Operator }
+import ./latest { Latest }
+import ./operators { Combine, Interval, Operator }
 import ./pacing { Debounce, Delay, Edge, Throttle }
 import ./scripts { BadScript, Script }
 import ./times { Period, Wait }
@@ -102,4 +103,24 @@ pub fn Stream.throttle(self, window: Wait, edge: Edge = :leading) -> Stream<V, E
 // Sends every event later, including a completion or an error.
 pub fn Stream.delay(self, wait: Wait) -> Stream<V, E, Tag> {
   if wait == 0s { self } else { Stream.from(:delay(Delay.new(wait)), [self]) }
+}
+
+// Sends the values of all the streams, which start in the order that they're listed. It completes
+// when they all have, and fails as soon as one does.
+pub fn Stream.merge(streams: [Stream<V, E, Tag>]) -> Stream<V, E, Tag> {
+  if streams.is_empty() { Stream.empty() } else { Stream.from(:merge(streams.size), streams) }
+}
+
+// Sends a value at once, and then follows this stream.
+pub fn Stream.start_with(self, value: V) -> Stream<V, E, Tag> {
+  Stream.merge([Stream.of([value]), self])
+}
+
+// Runs a step whenever one of the streams sends a value, once they all have. The step is given the
+// latest value of each, in the order that they're listed, and answers `:value`. It completes when
+// they all have, or when one completes without a value, since then nothing could ever be sent.
+pub fn Stream.combine_latest(streams: [Stream<V, E, Tag>], take tag: Tag) -> Stream<V, E, Tag> {
+  if streams.is_empty() { return Stream.empty() }
+  combine = Combine { tag, latest: Latest<V>.new(streams.size), running_count: streams.size }
+  Stream.from(:combine(combine), streams)
 }

@@ -5,7 +5,7 @@ import reactive/benches { Bench }
 import reactive/timelines { Notation }
 
 pub type Problem = broken | too_big
-pub type Step = plus(Int) | is_odd | sum | at_most(Int)
+pub type Step = plus(Int) | is_odd | sum | difference | at_most(Int)
 
 pub type Numbers = Stream<Int, Problem, Step>
 pub type NumberNetwork = Network<Int, Problem, Step>
@@ -16,6 +16,7 @@ pub fn steps(step: Step, values: [Int]) -> Answer<Int, Problem, Step> {
     :plus(amount) => :value(values[0] + amount)
     :is_odd => :keep(values[0] % 2 != 0)
     :sum => :value(values.sum())
+    :difference => :value(values[0] - values[1])
     :at_most(limit) => if values.sum() <= limit { :value(values.sum()) } else { :error(:too_big) }
   }
 }
