@@ -8,7 +8,7 @@ import sorted { SortedSet }
 
 import ./events { Event, Notification }
 import ./inboxes { Inboxes, Subscriber }
-import ./operators { Operator, Reaction }
+import ./operators { Operator, Reaction, inner_slot }
 import ./steps { Steps }
 import ./streams { Input, Stream }
 import ./times { Time }
@@ -21,7 +21,7 @@ type NodeId = Size
 type Node<V: Owned + Copy, E: Owned + Copy, Tag: Owned + Copy> {
   operator: Operator<V, E, Tag>,
   target: Target,
-  upstreams: List<NodeId> = [],
+  upstreams: List<NodeId> = [],  // By slot. Some may have stopped.
   alarm: Alarm? = none,
 }
 
@@ -219,6 +219,10 @@ fn Engine.carry_out(edit self, id: NodeId, take reaction: Reaction<V, E, Tag>) {
     :send_and_complete(value) => {
       @work.push(:send(id, :complete))
       @work.push(:send(id, :next(value)))
+    }
+    :switch_to(inner) => {
+      for stale in @nodes[id].upstreams.split_off(inner_slot) { @stop(stale) }
+      @work.push(:start(inner, :node(id, inner_slot)))
     }
   }
 }

@@ -6,7 +6,11 @@ import ./latest { Latest }
 import ./pacing { Debounce, Delay, Throttle }
 import ./scripts { Script }
 import ./steps { Answer, Steps }
+import ./streams { Stream }
 import ./times { Period, Time }
+
+// An operator that switches has its own upstream in slot 0, and the stream it switched to in this.
+internal const inner_slot = 1
 
 internal type Operator<V: Owned + Copy, E: Owned + Copy, Tag: Owned + Copy> =
   | input(Size)  // The engine sends this one's events, from the input with that index.
@@ -20,6 +24,8 @@ internal type Operator<V: Owned + Copy, E: Owned + Copy, Tag: Owned + Copy> =
   | delay(Delay<V, E>)
   | merge(Size)  // How many upstreams haven't completed.
   | combine(Combine<V, Tag>)
+  | switch(Switch<Tag>)
+  | recover(Stream<V, E, Tag>)
 
 internal data Interval<V: Owned + Copy> { period: Period, value: V, due: Time = 0 }
 
@@ -29,10 +35,17 @@ internal data Combine<V: Owned + Copy, Tag: Owned + Copy> {
   running_count: Size,
 }
 
+internal data Switch<Tag: Owned + Copy> {
+  tag: Tag,
+  is_outer_running: Bool = true,
+  is_inner_running: Bool = false,
+}
+
 internal type Reaction<V: Owned + Copy, E: Owned + Copy, Tag: Owned + Copy> =
   | nothing
   | send(Event<V, E>)
   | send_and_complete(V)
+  | switch_to(Stream<V, E, Tag>)  // Stops whatever is in the inner slot, and starts this there.
 
 internal fn Operator.start(edit self, now: Time) {
   if edit self is :script(script) { script.start(now) }
@@ -84,7 +97,7 @@ internal fn Operator.on_event(
   match take event {
     :next(value) => @on_value(slot, value, now, steps)
     :complete => @on_complete(slot)
-    :error(error) => :send(:error(error))
+    :error(error) => @on_error(slot, error)
   }
 }
 
@@ -110,11 +123,16 @@ fn Operator.on_value(
       :nothing
     }
     :throttle(throttle) => :send(:next(throttle.offer(value, now) else return :nothing))
-    :merge(_) => :send(:next(value))
+    :merge(_) | :recover(_) => :send(:next(value))
     :combine(combine) => {
       combine.latest.set(slot, value)
       values = combine.latest.values() else return :nothing
       :send(computed(steps(combine.tag, values)))
+    }
+    :switch(_) if slot == inner_slot => :send(:next(value))
+    :switch(switch) => {
+      switch.is_inner_running = true
+      switched(steps(switch.tag, [value]))
     }
   }
 }
@@ -134,8 +152,22 @@ fn Operator.on_complete(edit self, slot: Size) -> Reaction<V, E, Tag> {
       combine.running_count -= 1
       complete_if(combine.running_count == 0 or not combine.latest.has(slot))
     }
+    :switch(switch) => {
+      if slot == inner_slot {
+        switch.is_inner_running = false
+      } else {
+        switch.is_outer_running = false
+      }
+
+      complete_if(not switch.is_inner_running and not switch.is_outer_running)
+    }
     else => :send(:complete)
   }
+}
+
+fn Operator.on_error(self, slot: Size, take error: E) -> Reaction<V, E, Tag> {
+  if self is :recover(fallback) and slot != inner_slot { return :switch_to(fallback) }
+  :send(:error(error))
 }
 
 fn complete_if<V: Owned + Copy, E: Owned + Copy, Tag: Owned + Copy>(
@@ -163,5 +195,15 @@ fn filtered<V: Owned + Copy, E: Owned + Copy, Tag: Owned + Copy>(
     :keep(false) => :nothing
     :error(error) => :send(:error(error))
     else => panic("a step for filter must answer :keep or :error")
+  }
+}
+
+fn switched<V: Owned + Copy, E: Owned + Copy, Tag: Owned + Copy>(
+  take answer: Answer<V, E, Tag>,
+) -> Reaction<V, E, Tag> {
+  match take answer {
+    :stream(inner) => :switch_to(inner)
+    :error(error) => :send(:error(error))
+    else => panic("a step for switch_map must answer :stream or :error")
   }
 }

@@ -1,6 +1,8 @@
 // Custom steps. A network only stores their tags, and the caller passes a function that carries
 // them out.
 
+import ./streams { Stream }
+
 // Carries out the step that a tag names, on the values that its operator gives it.
 pub type Steps<V: Owned + Copy, E: Owned + Copy, Tag: Owned + Copy> =
   fn(Tag, [V]) -> Answer<V, E, Tag>
@@ -10,4 +12,5 @@ pub type Steps<V: Owned + Copy, E: Owned + Copy, Tag: Owned + Copy> =
 pub type Answer<V: Owned + Copy, E: Owned + Copy, Tag: Owned + Copy> =
   | value(V)
   | keep(Bool)
+  | stream(Stream<V, E, Tag>)
   | error(E)

@@ -3,7 +3,7 @@
 
 import ./events { Notification }
 import ./latest { Latest }
-import ./operators { Combine, Interval, Operator }
+import ./operators { Combine, Interval, Operator, Switch }
 import ./pacing { Debounce, Delay, Edge, Throttle }
 import ./scripts { BadScript, Script }
 import ./times { Period, Wait }
@@ -123,4 +123,17 @@ pub fn Stream.combine_latest(streams: [Stream<V, E, Tag>], take tag: Tag) -> Str
   if streams.is_empty() { return Stream.empty() }
   combine = Combine { tag, latest: Latest<V>.new(streams.size), running_count: streams.size }
   Stream.from(:combine(combine), streams)
+}
+
+// Turns each value into an inner stream, and follows only the newest: the one before is stopped
+// before the new one starts. The step is given `[value]`, and answers `:stream`. It completes when
+// both this stream and the last inner one have, and fails if either does.
+pub fn Stream.switch_map(self, take tag: Tag) -> Stream<V, E, Tag> {
+  Stream.from(:switch(Switch { tag }), [self])
+}
+
+// Follows `fallback` if this stream fails. Put it on an inner stream, so that one failed request
+// doesn't end a `switch_map`.
+pub fn Stream.recover(self, fallback: Stream<V, E, Tag>) -> Stream<V, E, Tag> {
+  Stream.from(:recover(fallback), [self])
 }

@@ -5,7 +5,14 @@ import reactive/benches { Bench }
 import reactive/timelines { Notation }
 
 pub type Problem = broken | too_big
-pub type Step = plus(Int) | is_odd | sum | difference | at_most(Int)
+
+pub type Step =
+  | plus(Int)
+  | is_odd
+  | sum
+  | difference
+  | at_most(Int)
+  | offset(Numbers)  // Switches to this stream, with the value added to each of its own.
 
 pub type Numbers = Stream<Int, Problem, Step>
 pub type NumberNetwork = Network<Int, Problem, Step>
@@ -17,6 +24,7 @@ pub fn steps(step: Step, values: [Int]) -> Answer<Int, Problem, Step> {
     :is_odd => :keep(values[0] % 2 != 0)
     :sum => :value(values.sum())
     :difference => :value(values[0] - values[1])
+    :offset(inner) => :stream(inner.map(:plus(values[0])))
     :at_most(limit) => if values.sum() <= limit { :value(values.sum()) } else { :error(:too_big) }
   }
 }
