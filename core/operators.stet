@@ -18,7 +18,9 @@ internal type Operator<V: Owned + Copy, E: Owned + Copy, Tag: Owned + Copy> =
   | interval(Interval<V>)
   | map(Tag)
   | filter(Tag)
+  | filter_changes(Tag, V?)  // The last value that was sent.
   | scan(Tag, V)
+  | take_first(Size)  // How many values are left to send.
   | debounce(Debounce<V>)
   | throttle(Throttle<V>)
   | delay(Delay<V, E>)
@@ -113,6 +115,16 @@ fn Operator.on_value(
     :delay(_) => panic("on_event handles all of this operator's events")
     :map(tag) => :send(computed(steps(tag, [value])))
     :filter(tag) => filtered(steps(tag, [value]), value)
+    :filter_changes(tag, last_sent) => {
+      answer = if last_sent is some(last) { steps(tag, [last, value]) } else { :keep(true) }
+      reaction = filtered(answer, value)
+      if reaction is :send(:next(sent)) { last_sent = sent }
+      reaction
+    }
+    :take_first(remaining) => {
+      remaining -= 1
+      if remaining == 0 { :send_and_complete(value) } else { :send(:next(value)) }
+    }
     :scan(tag, total) => {
       event = computed(steps(tag, [total, value]))
       if event is :next(new_total) { total = new_total }
@@ -194,7 +206,7 @@ fn filtered<V: Owned + Copy, E: Owned + Copy, Tag: Owned + Copy>(
     :keep(true) => :send(:next(value))
     :keep(false) => :nothing
     :error(error) => :send(:error(error))
-    else => panic("a step for filter must answer :keep or :error")
+    else => panic("a step for filter or filter_changes must answer :keep or :error")
   }
 }
 

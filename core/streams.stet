@@ -81,6 +81,17 @@ pub fn Stream.map(self, take tag: Tag) -> Stream<V, E, Tag> { Stream.from(:map(t
 // Keeps some of the values. The step is given `[value]`, and answers `:keep`.
 pub fn Stream.filter(self, take tag: Tag) -> Stream<V, E, Tag> { Stream.from(:filter(tag), [self]) }
 
+// Keeps the first value, and then those that a step finds different enough. The step is given
+// `[last value sent, value]`, and answers `:keep`.
+pub fn Stream.filter_changes(self, take tag: Tag) -> Stream<V, E, Tag> {
+  Stream.from(:filter_changes(tag, none), [self])
+}
+
+// Completes as soon as it has sent `count` values.
+pub fn Stream.take_first(self, count: Size) -> Stream<V, E, Tag> {
+  if count == 0 { Stream.empty() } else { Stream.from(:take_first(count), [self]) }
+}
+
 // Sends a running total after each value. The step is given `[total, value]`, and answers `:value`
 // with the new total. The seed is the first total, and isn't sent.
 pub fn Stream.scan(self, take seed: V, take tag: Tag) -> Stream<V, E, Tag> {

@@ -89,5 +89,6 @@ test "the wrong kind of answer panics, and says which kind was needed" {
     network.push(input, 1, steps)
   }) fails tasks.StopReport { .. }
 
-  expect runtime.last_stop()?.message == "a step for filter must answer :keep or :error"
+  expect runtime.last_stop()?.message
+    == "a step for filter or filter_changes must answer :keep or :error"
 }

@@ -9,6 +9,7 @@ pub type Problem = broken | too_big
 pub type Step =
   | plus(Int)
   | is_odd
+  | differs_by(Int)
   | sum
   | difference
   | at_most(Int)
@@ -22,6 +23,7 @@ pub fn steps(step: Step, values: [Int]) -> Answer<Int, Problem, Step> {
   match step {
     :plus(amount) => :value(values[0] + amount)
     :is_odd => :keep(values[0] % 2 != 0)
+    :differs_by(least) => :keep((values[1] - values[0]).abs() >= least)
     :sum => :value(values.sum())
     :difference => :value(values[0] - values[1])
     :offset(inner) => :stream(inner.map(:plus(values[0])))
