@@ -74,6 +74,11 @@ pub fn Bench.cold(self, timeline: Str) -> Stream<V, E, Tag> fails BadTimeline {
   Stream.script(notifications) catch _ { panic("a timeline is always a valid script") }
 }
 
+// As `Network.share`, for the network that checks run in.
+pub fn Bench.share(edit self, upstream: Stream<V, E, Tag>) -> Stream<V, E, Tag> {
+  @network.share(upstream)
+}
+
 // Fails unless the stream sends just what's drawn. The subscriber comes at the ^, or else in the
 // first frame, and leaves at the !, if there is one. Each check starts from time zero.
 pub fn Bench.check(self, stream: Stream<V, E, Tag>, expected: Str, steps: Steps<V, E, Tag>)

@@ -52,6 +52,16 @@ pub fn Network.new() -> Network<V, E, Tag> { Network { now: 0s, engine: Engine.n
 
 pub fn Network.input(edit self) -> Input<V, E, Tag> { @engine.add_input() }
 
+// Returns a stream whose subscribers all hear one running copy of `upstream`. That starts when it
+// gains a subscriber, and stops when it ends or loses its last, after which a new subscriber starts
+// it afresh. Use the result only with this network, or a copy of it.
+//
+// If a step inside `upstream` switches to another shared stream, that one must have been made
+// first, or the call panics. That's what rules out a stream that feeds itself.
+pub fn Network.share(edit self, upstream: Stream<V, E, Tag>) -> Stream<V, E, Tag> {
+  @engine.add_share(upstream)
+}
+
 // Whether anything is listening to an input. If not, a value that's pushed into it is dropped.
 pub fn Network.is_observed(self, input: Input<V, E, Tag>) -> Bool { @engine.is_observed(input) }
 

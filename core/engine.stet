@@ -1,8 +1,9 @@
 // Runs operators, and carries events between them.
 //
-// Each subscription is a tree of nodes, with the subscriber at its root. An event is followed all
-// the way downstream before the next one is looked at. What's left to do is kept in a list, and not
-// on the call stack, so a chain of operators can be any length.
+// Each subscription and each running share is a tree of nodes, whose leaves are scripts, intervals,
+// or listeners to an input or a share. An event is followed all the way downstream before the next
+// one is looked at. What's left to do is kept in a list, and not on the call stack, so a chain of
+// operators can be any length.
 
 import sorted { SortedSet }
 
@@ -17,22 +18,31 @@ import ./times { Time }
 // left over for a node that has stopped finds nothing, and is dropped.
 type NodeId = Size
 
+// Events only flow from a tree to those of a lower rank, so they can't go round in a circle.
+type Rank = Int
+
+const subscription_rank: Rank = Int.min_value()
+
+fn share_rank(share: Size) -> Rank { -share }
+
 // A running operator.
 type Node<V: Owned + Copy, E: Owned + Copy, Tag: Owned + Copy> {
   operator: Operator<V, E, Tag>,
   target: Target,
+  rank: Rank,
   upstreams: List<NodeId> = [],  // By slot. Some may have stopped.
   alarm: Alarm? = none,
 }
 
-// Alarms go off in this order. A node is older than everything upstream of it, so a wait that ends
-// at some time is over before any event of that time reaches it.
-type Alarm { due: Time, node: NodeId }
+// Alarms go off in this order. Everything upstream of a node is younger or has a higher rank, so a
+// wait that ends at some time is over before any event of that time reaches it.
+type Alarm { due: Time, rank: Rank, node: NodeId }
 
 Alarm is Ordered
 
-// Where a node's events go: to a subscriber, or to one of another node's slots.
-type Target = subscriber(Subscriber) | node(NodeId, Size)
+// Where a node's events go: to a subscriber, to a share's listeners, or to one of another node's
+// slots.
+type Target = subscriber(Subscriber) | share(Size) | node(NodeId, Size)
 
 type Work<V: Owned + Copy, E: Owned + Copy, Tag: Owned + Copy> =
   | start(Stream<V, E, Tag>, Target)
@@ -44,11 +54,19 @@ type InputState<V: Owned + Copy, E: Owned + Copy> {
   ending: Event<V, E>? = none,
 }
 
+type Share<V: Owned + Copy, E: Owned + Copy, Tag: Owned + Copy> {
+  upstream: Stream<V, E, Tag>,
+  listeners: SortedSet<NodeId> = SortedSet.new(),
+  root: NodeId? = none,  // The one running copy of the upstream.
+}
+
 pub type Engine<V: Owned + Copy, E: Owned + Copy, Tag: Owned + Copy> {
   nodes: Map<NodeId, Node<V, E, Tag>> = Map(),
   next_id: NodeId = 0,
   alarms: SortedSet<Alarm> = SortedSet.new(),
   inputs: List<InputState<V, E>> = [],
+  shares: List<Share<V, E, Tag>> = [],
+  shares_to_start: SortedSet<Size> = SortedSet.new(),
   roots: Map<Subscriber, NodeId> = Map(),
   inboxes: Inboxes<V, E> = Inboxes.new(),
   work: List<Work<V, E, Tag>> = [],  // The last item is done first. It's empty between calls.
@@ -59,6 +77,11 @@ pub fn Engine.new() -> Engine<V, E, Tag> { Engine {} }
 pub fn Engine.add_input(edit self) -> Input<V, E, Tag> {
   @inputs.push(InputState {})
   Input { index: @inputs.size - 1 }
+}
+
+pub fn Engine.add_share(edit self, upstream: Stream<V, E, Tag>) -> Stream<V, E, Tag> {
+  @shares.push(Share { upstream })
+  Stream.from(:shared(@shares.size - 1))
 }
 
 pub fn Engine.has_ended(self, input: Input<V, E, Tag>) -> Bool {
@@ -78,7 +101,7 @@ pub fn Engine.feed(
 ) {
   edit state = @inputs[input.index]
   if event.is_ending() { state.ending = event }
-  for listener in state.listeners.iter().descending() { @work.push(:send(listener, event)) }
+  broadcast(edit @work, state.listeners, event)
   @finish_work(now, steps)
 }
 
@@ -118,7 +141,7 @@ pub fn Engine.ring_next(edit self, steps: Steps<V, E, Tag>) {
 }
 
 fn Engine.finish_work(edit self, now: Time, steps: Steps<V, E, Tag>) {
-  while @work.pop() is some(work) {
+  while (@work.pop() else @next_share_to_start()) is some(work) {
     match take work {
       :start(stream, target) => @start(stream, target, now)
       :send(sender, event) => @send(sender, event, now, steps)
@@ -127,25 +150,56 @@ fn Engine.finish_work(edit self, now: Time, steps: Steps<V, E, Tag>) {
   }
 }
 
+// A share only starts when there's nothing else to do, and the newest goes first. So all the
+// listeners that one call gives it are in place before it sends anything.
+fn Engine.next_share_to_start(edit self) -> Work<V, E, Tag>? {
+  while @shares_to_start.pop_last() is some(index) {
+    share = @shares[index]
+    if not share.listeners.is_empty() { return :start(share.upstream, :share(index)) }
+  }
+
+  none
+}
+
+// Sends an event from each listener, oldest first. One that joins meanwhile doesn't get it.
+fn broadcast<V: Owned + Copy, E: Owned + Copy, Tag: Owned + Copy>(
+  edit work: List<Work<V, E, Tag>>,
+  listeners: SortedSet<NodeId>,
+  event: Event<V, E>,
+) {
+  for listener in listeners.iter().descending() { work.push(:send(listener, event)) }
+}
+
 // Starts a stream's last operator, and leaves its upstreams as work to do.
 fn Engine.start(edit self, stream: Stream<V, E, Tag>, target: Target, now: Time) {
   // An earlier upstream may have ended the operator that this one was for.
   if target is :node(downstream, _) and not @nodes.has(downstream) { return }
 
   id = @next_id
+  @next_id += 1
+  rank = @rank_of(target)
   match target {
     :subscriber(subscriber) => @roots[subscriber] = id
+    :share(share) => @shares[share].root = id
     :node(downstream, _) => @nodes[downstream].upstreams.push(id)
   }
 
-  @next_id += 1
   var operator = stream.plan.operator
   operator.start(now)
   if operator.due() is not none { @work.push(:wake(id)) }
-  @nodes[id] = Node { operator, target }
+  @nodes[id] = Node { operator, target, rank }
   if stream.plan.operator is :input(input) { @listen_to_input(id, input) }
+  if stream.plan.operator is :shared(share) { @listen_to_share(id, rank, share) }
   for slot, upstream in reverse stream.plan.upstreams {
     @work.push(:start(upstream, :node(id, slot)))
+  }
+}
+
+fn Engine.rank_of(self, target: Target) -> Rank {
+  match target {
+    :subscriber(_) => subscription_rank
+    :share(share) => share_rank(share)
+    :node(downstream, _) => @nodes[downstream].rank
   }
 }
 
@@ -158,12 +212,28 @@ fn Engine.listen_to_input(edit self, id: NodeId, input: Size) {
   }
 }
 
-// Stops a node and everything upstream of it.
+fn Engine.listen_to_share(edit self, id: NodeId, rank: Rank, index: Size) {
+  if rank >= share_rank(index) {
+    panic("a shared stream can only switch to shared streams that were made before it")
+  }
+
+  edit share = @shares[index]
+  _ = share.listeners.add(id)
+  if share.root is none { _ = @shares_to_start.add(index) }
+}
+
+// Stops a node and everything upstream of it, including any share that's left with no listener.
 fn Engine.stop(edit self, root: NodeId) {
   var doomed: List<NodeId> = [root]
   while doomed.pop() is some(id) {
     node = @nodes.swap_remove(id) else continue
     if node.operator is :input(input) { _ = @inputs[input].listeners.remove(id) }
+    if node.operator is :shared(index) {
+      edit share = @shares[index]
+      _ = share.listeners.remove(id)
+      if share.listeners.is_empty() and share.root.take() is some(unheard) { doomed.push(unheard) }
+    }
+
     if node.alarm is some(alarm) { _ = @alarms.remove(alarm) }
     doomed.extend(node.upstreams)
   }
@@ -183,6 +253,10 @@ fn Engine.send(
     :subscriber(subscriber) => {
       if event.is_ending() { _ = @roots.swap_remove(subscriber) }
       @inboxes.deliver(subscriber, Notification { at: now * 1us, event })
+    }
+    :share(index) => {
+      if event.is_ending() { @shares[index].root = none }
+      broadcast(edit @work, @shares[index].listeners, event)
     }
     :node(id, slot) => {
       reaction = @nodes[id].operator.on_event(slot, event, now, steps)
@@ -205,7 +279,7 @@ fn Engine.wake(edit self, id: NodeId, now: Time) {
 
 fn Engine.reset_alarm(edit self, id: NodeId) {
   edit node = @nodes[id]
-  wanted = node.operator.due().map(due => Alarm { due, node: id })
+  wanted = node.operator.due().map(due => Alarm { due, rank: node.rank, node: id })
   if wanted == node.alarm { return }
   if node.alarm is some(alarm) { _ = @alarms.remove(alarm) }
   if wanted is some(alarm) { _ = @alarms.add(alarm) }
