@@ -1,0 +1,167 @@
+// Random networks, and random things to do to them. Times are whole milliseconds, and small, so
+// that many events coincide.
+
+import random { Rng }
+import reactive { Answer, Edge, Input, Notification, Subscriber }
+
+import ./numbers { NumberEvent, NumberNetwork, Numbers, Problem, Step, steps }
+
+pub const input_count = 2
+
+// Each generated seed is used for this many worlds.
+pub const worlds_per_seed = 30
+
+pub type Plan =
+  | source(Int)  // The inputs come first, and then the shares.
+  | script(List<(Int, NumberEvent)>)
+  | interval(Int)
+  | map(Plan, Step)
+  | filter(Plan)
+  | filter_changes(Plan)
+  | scan(Plan)
+  | take_first(Plan, Int)
+  | debounce(Plan, Int)
+  | throttle(Plan, Int, Edge)
+  | delay(Plan, Int)
+  | merge(List<Plan>)
+  | combine(List<Plan>)
+  | switch(Plan, Plan)
+  | recover(Plan, Plan)
+
+// An unsubscribe names a subscriber by how many came before it.
+pub type Move = subscribe(Plan) | unsubscribe(Int) | push(Int, NumberEvent) | wait(Int)
+
+pub data World { shares: List<Plan>, moves: List<Move> }
+
+pub fn random_world(edit rng: Rng, share_count: Size) -> World {
+  shares = List.filled_by(share_count, index => random_plan(edit rng, 2, input_count + index))
+  var moves = List<Move>(), subscriber_count = 0
+  for _ in 0..30 {
+    roll = if subscriber_count == 0 { 0 } else { rng.below(20) }
+    if roll <= 1 { subscriber_count += 1 }
+    moves.push(match roll {
+      0..=1 => :subscribe(random_plan(edit rng, 3, input_count + share_count))
+      2 => :unsubscribe(rng.below(subscriber_count))
+      3..=12 => :push(rng.below(input_count), random_event(edit rng, 30))
+      else => :wait(rng.below(6))
+    })
+  }
+
+  World { shares, moves }
+}
+
+fn random_plan(edit rng: Rng, depth: Int, source_count: Int) -> Plan {
+  if depth == 0 or rng.below(8) == 0 { return random_source(edit rng, source_count) }
+  first = random_plan(edit rng, depth - 1, source_count)
+  second = random_plan(edit rng, depth - 1, source_count)
+  small = 1 + rng.below(4)
+  match rng.below(15) {
+    0 => :map(first, if small == 1 { :at_most(7) } else { :plus(small) })
+    1 => :filter(first)
+    2 => :filter_changes(first)
+    3 => :scan(first)
+    4 => :take_first(first, rng.below(5))
+    5 => :debounce(first, small)
+    6..=7 => :throttle(first, small, Edge.all[rng.below(3)])
+    8 => :delay(first, small)
+    9..=10 => :merge([first, second, random_source(edit rng, source_count)][..rng.below(4)])
+    11 => :combine([first, second, random_source(edit rng, source_count)][..rng.below(4)])
+    12..=13 => :switch(first, second)
+    else => :recover(first, second)
+  }
+}
+
+fn random_source(edit rng: Rng, source_count: Int) -> Plan {
+  match rng.below(6) {
+    0..=2 => :source(rng.below(source_count))
+    3 => :interval(1 + rng.below(5))
+    else => {
+      var script = List<(Int, NumberEvent)>(), time = 0
+      for _ in 0..rng.below(8) {
+        time += rng.below(3)
+        event = random_event(edit rng, 7)
+        script.push((time, event))
+        if event.is_ending() { break }
+      }
+
+      :script(script)
+    }
+  }
+}
+
+// One event in `odds` is a completion, and one is an error.
+fn random_event(edit rng: Rng, odds: Int) -> NumberEvent {
+  match rng.below(odds) {
+    0 => :complete
+    1 => :error(:broken)
+    else => :next(rng.below(10))
+  }
+}
+
+// A world that's being played on the real network.
+pub data Run {
+  network: NumberNetwork = NumberNetwork.new(),
+  inputs: List<Input<Int, Problem, Step>> = [],
+  sources: List<Numbers> = [],
+  subscribers: List<Subscriber> = [],
+  heard: List<List<Notification<Int, Problem>>> = [],
+  step_log: List<List<Int>> = [],  // What each step was given.
+}
+
+pub fn Run.new(shares: [Plan]) -> Run {
+  var run = Run {}
+  for _ in 0..input_count { run.inputs.push(run.network.input()) }
+  run.sources = run.inputs.map(input => input.stream())
+  for plan in shares { run.sources.push(run.network.share(run.build(plan))) }
+  run
+}
+
+pub fn Run.play(edit self, move: Move) {
+  match move {
+    :subscribe(plan) => {
+      stream = @build(plan)
+      @subscribers.push(@network.subscribe(stream, (s, v) => logged(edit @step_log, s, v)))
+      @heard.push([])
+    }
+    :unsubscribe(index) => @heard[index].append(@network.unsubscribe(@subscribers[index]))
+    :push(index, event) => {
+      // The input may have ended, and then the call must change nothing.
+      @network.push_event(@inputs[index], event, (s, v) => logged(edit @step_log, s, v)) catch _ {}
+    }
+    :wait(ms) => @advance_to(@network.now + ms * 1ms)
+  }
+}
+
+pub fn Run.advance_to(edit self, time: Duration) {
+  @network.advance_to(time, (s, v) => logged(edit @step_log, s, v))
+}
+
+pub fn Run.collect(edit self) {
+  for index, subscriber in @subscribers { @heard[index].append(@network.collect(subscriber)) }
+}
+
+fn logged(edit log: List<List<Int>>, step: Step, values: [Int]) -> Answer<Int, Problem, Step> {
+  log.push(values)
+  steps(step, values)
+}
+
+fn Run.build(self, plan: Plan) -> Numbers {
+  match plan {
+    :source(index) => @sources[index]
+    :script(script) =>
+      Numbers.script(script.map(((ms, event)) => Notification { at: ms * 1ms, event }))
+    :interval(ms) => Numbers.interval(ms * 1ms, 1)
+    :map(upstream, step) => @build(upstream).map(step)
+    :filter(upstream) => @build(upstream).filter(:is_odd)
+    :filter_changes(upstream) => @build(upstream).filter_changes(:differs_by(2))
+    :scan(upstream) => @build(upstream).scan(3, :difference)
+    :take_first(upstream, count) => @build(upstream).take_first(count)
+    :debounce(upstream, ms) => @build(upstream).debounce(ms * 1ms)
+    :throttle(upstream, ms, edge) => @build(upstream).throttle(ms * 1ms, edge)
+    :delay(upstream, ms) => @build(upstream).delay(ms * 1ms)
+    :merge(upstreams) => Numbers.merge(upstreams.map(upstream => @build(upstream)))
+    :combine(upstreams) => Numbers.combine_latest(upstreams.map(upstream => @build(upstream)), :sum)
+    :switch(outer, inner) => @build(outer).switch_map(:offset(@build(inner)))
+    :recover(upstream, fallback) => @build(upstream).recover(@build(fallback))
+  }
+}
