@@ -1,0 +1,87 @@
+// Runs networks that are long, wide and busy, checks what they send, and prints how long each took.
+
+import reactive { Answer, Event, Network, Stream }
+
+const size = 200_000
+
+type Step = add_one | first | later | poll
+type Numbers = Stream<Int, Text, Step>
+type NumberNetwork = Network<Int, Text, Step>
+
+fn steps(step: Step, values: [Int]) -> Answer<Int, Text, Step> {
+  match step {
+    :add_one => :value(values[0] + 1)
+    :first => :value(values[0])
+    :later => :stream(Numbers.timer(2ms, values[0]))
+    :poll => :stream(if values[0] == size { Numbers.of(values) } else { polling(values[0] + 1) })
+  }
+}
+
+// Each round nests inside the one before.
+fn polling(round: Int) -> Numbers { Numbers.timer(1ms, round).switch_map(:poll) }
+
+// Pushes the numbers below `count`, 10ms apart, and returns what one subscriber hears.
+fn heard(count: Int, build: fn(Numbers) -> Numbers) -> List<Event<Int, Text>> {
+  var network = NumberNetwork.new()
+  input = network.input()
+  subscriber = network.subscribe(build(input.stream()), steps)
+  for value in 0..count {
+    network.push(input, value, steps)
+    network.advance_to(network.now + 10ms, steps)
+  }
+
+  network.push_event(input, :complete, steps)
+  network.advance_to(network.now + 24h, steps)
+  network.collect(subscriber).map(notification => notification.event)
+}
+
+fn busy_pipeline() -> Bool {
+  events = heard(size, input => input.map(:add_one).debounce(3ms).throttle(1ms).switch_map(:later))
+  events.size == size + 1 and events[size - 1] == :next(size)
+}
+
+fn long_chain() -> Bool {
+  events = heard(1, input => {
+    var chain = copy input
+    for _ in 0..size { chain = chain.map(:add_one) }
+    chain
+  })
+
+  events == [:next(size), :complete]
+}
+
+fn wide_combination() -> Bool {
+  events = heard(2, input => Numbers.combine_latest(List.filled(size, input), :first))
+  events.size == size + 2
+}
+
+fn long_backlog() -> Bool { heard(size, input => input.delay(1h)).size == size + 1 }
+
+fn deep_nesting() -> Bool { heard(0, _ => polling(1)) == [:next(size), :complete] }
+
+fn large_audience() -> Bool {
+  var network = NumberNetwork.new()
+  input = network.input()
+  shared = network.share(input.stream().map(:add_one))
+  subscribers = List.filled_by(size, _ => network.subscribe(shared.debounce(1s), steps))
+  network.push(input, 1, steps)
+  network.advance_to(1s, steps)
+  subscribers.all(subscriber => network.unsubscribe(subscriber).size == 1)
+}
+
+data WrongOutput { name: Text }
+
+fn time<E>(name: Str, is_right: fn() -> Bool fails E) {
+  started = Clock.monotonic()
+  if not is_right() { fail WrongOutput { name } }
+  Console.print("{name}: {(Clock.monotonic() - started).ms()} ms")
+}
+
+fn main() {
+  time("{size} values through four operators", busy_pipeline)
+  time("a chain of {size} operators", long_chain)
+  time("{size} streams combined", wide_combination)
+  time("{size} values delayed together", long_backlog)
+  time("{size} nested switches", deep_nesting)
+  time("{size} subscribers to one share", large_audience)
+}
