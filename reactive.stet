@@ -6,6 +6,7 @@
 
 pub module
 
+import ./core/clock
 import ./core/engine { Engine }
 import ./core/events
 import ./core/inboxes
@@ -31,7 +32,7 @@ pub type Period = times.Period
 pub type Network<V: Owned + Copy, E: Owned + Copy, Tag: Owned + Copy> {
   // The clock, which starts at 0s and only moves when you advance it.
   pub readonly now: Duration,
-  engine: Engine<V, E, Tag>,
+  internal engine: Engine<V, E, Tag>,
 }
 
 // The input had already completed or failed, so the call changed nothing.
@@ -116,8 +117,11 @@ pub fn Network.notified(self) -> List<Subscriber> { @engine.notified() }
 // Moves the clock to `time`. Everything that's due up to and including that time happens on the
 // way, and is stamped with the time that it was due.
 pub fn Network.advance_to(edit self, time: Duration, steps: Steps<V, E, Tag>) fails ClockWentBack {
+  claim fails == (time < old @now)
+  claim if succeeds { @now == time } else { identical(self, old self) }
+
   if time < @now { fail ClockWentBack { now: @now, requested: time } }
-  while @engine.next_due() is some(due) and due <= time.micros() { @engine.ring_next(steps) }
+  clock.run_until(edit @engine, time.micros(), steps)
   @now = time
 }
 

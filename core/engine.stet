@@ -132,10 +132,12 @@ pub fn Engine.notified(self) -> List<Subscriber> { @inboxes.notified() }
 
 pub fn Engine.next_due(self) -> Time? { @alarms.first()?.due }
 
+pub fn Engine.is_due_by(self, time: Time) -> Bool { @next_due() is some(due) and due <= time }
+
 // Sets off the first alarm, at the time that it's due. The engine has no clock of its own and isn't
 // told how far the caller's is going, so the size of a jump can't change what happens.
 pub fn Engine.ring_next(edit self, steps: Steps<V, E, Tag>) {
-  alarm = @alarms.first() else return
+  alarm = @alarms.first() else panic("an alarm is only rung when one is due")
   @work.push(:wake(alarm.node))
   @finish_work(alarm.due, steps)
 }

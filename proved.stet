@@ -1,0 +1,72 @@
+// Laws about several calls. This file is only here for its proofs, and users can't import it.
+
+import ./core/clock
+import ./reactive { Answer, ClockWentBack, Network, Steps }
+
+// Advancing to each of `stops` and then to `end` leaves a network just as one jump to `end` does,
+// with the same notifications waiting, the same timestamps and the same state in every operator.
+fn steps_match_a_jump<V: Owned + Copy, E: Owned + Copy, Tag: Owned + Copy>(
+  start: Network<V, E, Tag>,
+  stops: [Duration],
+  end: Duration,
+  steps: Steps<V, E, Tag>,
+) -> ProofOnly<Bool> fails ClockWentBack {
+  claim if succeeds { result }
+
+  var stepping = copy start
+  proof clock.count_shows_run(
+    start.engine,
+    start.engine,
+    clock.Rings { count: 0 },
+    start.now.micros(),
+    steps,
+  )
+  for stop in stops {
+    invariant clock.leads_to(start.engine, stepping.engine, stepping.now.micros(), steps)
+
+    spec before = stepping
+    stepping.advance_to(stop, steps)
+    proof clock.runs_join(
+      start.engine,
+      before.engine,
+      stepping.engine,
+      before.now.micros(),
+      stop.micros(),
+      steps,
+    )
+  }
+
+  spec last = stepping
+  stepping.advance_to(end, steps)
+  proof clock.runs_join(
+    start.engine,
+    last.engine,
+    stepping.engine,
+    last.now.micros(),
+    end.micros(),
+    steps,
+  )
+
+  var jumping = copy start
+  jumping.advance_to(end, steps)
+  proof clock.runs_agree(start.engine, stepping.engine, jumping.engine, end.micros(), steps)
+  proof_only(identical(stepping, jumping))
+}
+
+// A generic function is only proved for what it's called with. These steps look their answers up in
+// a table, so they can stand for any others.
+pub fn steps_match_a_jump_for(
+  start: Network<Int, Int, Int>,
+  stops: [Duration],
+  end: Duration,
+  answers: Map<(Int, List<Int>), Answer<Int, Int, Int>>,
+) -> ProofOnly<Bool> fails ClockWentBack {
+  claim if succeeds { result }
+
+  steps_match_a_jump(
+    start,
+    stops,
+    end,
+    (tag, values) => answers.get((tag, copy values)) else :error(0),
+  )
+}
