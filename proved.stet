@@ -14,38 +14,19 @@ fn steps_match_a_jump<V: Owned + Copy, E: Owned + Copy, Tag: Owned + Copy>(
   claim if succeeds { result }
 
   var stepping = copy start
-  proof clock.count_shows_run(
-    start.engine,
-    start.engine,
-    clock.Rings { count: 0 },
-    start.now.micros(),
-    steps,
-  )
-  for stop in stops {
+  for index, stop in stops + [end] {
     invariant clock.leads_to(start.engine, stepping.engine, stepping.now.micros(), steps)
+    invariant if index > stops.size {
+      stepping.now == end and not stepping.engine.is_due_by(end.micros())
+    }
 
-    spec before = stepping
+    spec before = stepping.engine
+    spec earlier = stepping.now.micros()
     stepping.advance_to(stop, steps)
-    proof clock.runs_join(
-      start.engine,
-      before.engine,
-      stepping.engine,
-      before.now.micros(),
-      stop.micros(),
-      steps,
-    )
-  }
 
-  spec last = stepping
-  stepping.advance_to(end, steps)
-  proof clock.runs_join(
-    start.engine,
-    last.engine,
-    stepping.engine,
-    last.now.micros(),
-    end.micros(),
-    steps,
-  )
+    // The steps so far add up to one run.
+    proof clock.runs_join(start.engine, before, stepping.engine, earlier, stop.micros(), steps)
+  }
 
   var jumping = copy start
   jumping.advance_to(end, steps)

@@ -18,12 +18,9 @@ pub fn run_until<V: Owned + Copy, E: Owned + Copy, Tag: Owned + Copy>(
 
   spec var rings = Rings { count: 0 }
   while engine.is_due_by(time) {
-    invariant rings.count >= 0
     invariant identical(after_rings(old engine, rings.count, time, steps), some(engine))
 
-    spec before = engine
     engine.ring_next(steps)
-    prove identical(rung(before, steps), engine)
     spec rings = Rings { count: rings.count + 1 }
   }
 }

@@ -24,21 +24,6 @@ pub proof fn runs_join<V: Owned + Copy, E: Owned + Copy, Tag: Owned + Copy>(
   } by {
     later_allows_more(first, a.count, early, late, steps)
     counts_add(first, second, a.count, b.count, late, steps)
-    count_shows_run(first, third, Rings { count: a.count + b.count }, late, steps)
-  }
-}
-
-// Any one count of alarms is enough to show `leads_to`.
-pub proof fn count_shows_run<V: Owned + Copy, E: Owned + Copy, Tag: Owned + Copy>(
-  before: Engine<V, E, Tag>,
-  after: Engine<V, E, Tag>,
-  rings: Rings,
-  time: Time,
-  steps: Steps<V, E, Tag>,
-) {
-  claim if rings.count >= 0
-      and identical(after_rings(before, rings.count, time, steps), some(after)) {
-    leads_to(before, after, time, steps)
   }
 }
 
