@@ -32,7 +32,24 @@ internal type Throttle<V: Owned + Copy> {
   closes: Time? = none,
   held: V? = none,
   internal is_completing: Bool = false,
+
+  // These two are for the claims. They aren't ProofOnly, since then a Stream would have no `==`.
+  clock: Time = 0,  // The latest time that it has been given.
+  last_sent: Time? = none,
 }
+  // Nothing is held without a window whose closing will send it.
+  claim @held is none or @closes is not none
+
+  // The next chance to send is a whole window after the last.
+  claim if @last_sent is some(sent) {
+    if @closes is some(closes) {
+      closes >= sent + @window.micros()
+    } else if @edge.is_leading {
+      @clock >= sent + @window.micros()
+    } else {
+      @clock >= sent
+    }
+  }
 
 internal fn Throttle.new(window: Period, edge: Edge) -> Throttle<V> { Throttle { window, edge } }
 
@@ -42,9 +59,19 @@ internal fn Throttle.is_holding(self) -> Bool { @held is not none }
 
 // Returns the value if it's to be sent now.
 internal fn Throttle.offer(edit self, take value: V, now: Time) -> V? {
+  require now >= @clock
+
+  claim @keeps_its_distance(old self, result, now)
+  claim (result is not none) == (@edge != :trailing and (old self).due() is none)
+  claim identical(result, some(old value)) or identical(@held, some(old value)) or @edge == :leading
+
+  @clock = now
   if @closes is none {
     @closes = now + @window.micros()
-    if @edge.is_leading { return value }
+    if @edge.is_leading {
+      @last_sent = now
+      return value
+    }
   }
 
   if @edge.is_trailing { @held = value }
@@ -53,9 +80,23 @@ internal fn Throttle.offer(edit self, take value: V, now: Time) -> V? {
 
 // Closes the window, and returns the value to send, if there is one.
 internal fn Throttle.close(edit self, now: Time) -> V? {
+  require @due() == now
+
+  claim @keeps_its_distance(old self, result, now)
+  claim identical(result, old @held)
+
+  @clock = now
+  if @held is not none { @last_sent = now }
+
   // A trailing value opens a window of its own, or a leading one could come right behind it.
-  @closes = if @is_holding() and @edge.is_leading { now + @window.micros() } else { none }
+  @closes = if @held is not none and @edge.is_leading { now + @window.micros() } else { none }
   @held.take()
+}
+
+// Whether a call that returned `sent` recorded it, and was a whole window after the last to do so.
+spec fn Throttle.keeps_its_distance(self, before: Throttle<V>, sent: V?, now: Time) -> Bool {
+  if sent is none { return @last_sent == before.last_sent }
+  @last_sent == now and if before.last_sent is some(last) { now - last >= @window.micros() }
 }
 
 internal type Delay<V: Owned + Copy, E: Owned + Copy> {
