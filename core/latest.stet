@@ -8,6 +8,8 @@ internal type Latest<V: Owned + Copy> {
   all: List<V>? = none,
 }
 
+Latest is Equal
+
 internal fn Latest.new(slot_count: Size) -> Latest<V> { Latest { slot_count } }
 
 internal fn Latest.has(self, slot: Size) -> Bool { @all is not none or @early.has(slot) }

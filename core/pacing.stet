@@ -6,6 +6,8 @@ import ./times { Period, Time }
 
 internal type Debounce<V: Owned + Copy> { quiet: Period, held: (V, Time)? = none }
 
+Debounce is Equal
+
 internal fn Debounce.new(quiet: Period) -> Debounce<V> { Debounce { quiet } }
 
 internal fn Debounce.due(self) -> Time? { @held?.1 }
@@ -50,6 +52,8 @@ internal type Throttle<V: Owned + Copy> {
       @clock >= sent
     }
   }
+
+Throttle is Equal
 
 internal fn Throttle.new(window: Period, edge: Edge) -> Throttle<V> { Throttle { window, edge } }
 
@@ -103,6 +107,8 @@ internal type Delay<V: Owned + Copy, E: Owned + Copy> {
   wait: Period,
   queue: Deque<(Event<V, E>, Time)> = Deque(),
 }
+
+Delay is Equal
 
 internal fn Delay.new(wait: Period) -> Delay<V, E> { Delay { wait } }
 

@@ -31,6 +31,8 @@ internal type Script<V: Owned + Copy, E: Owned + Copy> {
   played_count: Size = 0,
 }
 
+Script is Equal
+
 internal fn Script.new(take notifications: List<Notification<V, E>>) -> Script<V, E> {
   Script { notifications: Frozen.of(notifications) }
 }

@@ -14,6 +14,8 @@ pub type Stream<V: Owned + Copy, E: Owned + Copy, Tag: Owned + Copy> {
   internal plan: Frozen<Plan<V, E, Tag>>,
 }
 
+Stream is Equal
+
 internal data Plan<V: Owned + Copy, E: Owned + Copy, Tag: Owned + Copy> {
   operator: Operator<V, E, Tag>,  // In the state that it starts in.
   upstreams: List<Stream<V, E, Tag>>,
@@ -28,6 +30,8 @@ internal fn Stream.from(
 
 // A place to push events into. Use it only with the network that it came from, or a copy of that.
 pub type Input<V: Owned + Copy, E: Owned + Copy, Tag: Owned + Copy> { internal index: Size }
+
+Input is Equal
 
 // The events that are pushed in while you're subscribed. If the input has already ended, it tells
 // you how at once.

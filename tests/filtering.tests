@@ -13,3 +13,9 @@ test "take_first completes with its last value, and stops its upstream" {
   bench.check(bench.hot("1-|").take_first(2), "1-|", steps)
   bench.check(bench.hot("1-|").take_first(0), "|", steps)
 }
+
+test "a filter's step can fail the stream" {
+  var bench = new_bench()
+  bench.check(bench.hot("-91").filter(:at_most(5)), "-%", steps)
+  bench.check(bench.hot("191").filter_changes(:at_most(5)), "1%", steps)
+}

@@ -92,3 +92,12 @@ test "the wrong kind of answer panics, and says which kind was needed" {
   expect runtime.last_stop()?.message
     == "a step for filter or filter_changes must answer :keep or :error"
 }
+
+test "streams are equal if they were described in the same way" {
+  var network = NumberNetwork.new()
+  input = network.input()
+  other = network.input()
+  expect input.stream().map(:plus(1)).delay(1s) == input.stream().map(:plus(1)).delay(1s)
+  expect input.stream().map(:plus(1)) != input.stream().map(:plus(2))
+  expect input != other and input.stream() != other.stream()
+}
