@@ -160,5 +160,5 @@ fn Bench.compare(self, case: Size, expected: Timeline<V, E>, actual: [Notificati
 
 fn describe<V: Shown, E: Shown>(notifications: [Notification<V, E>], index: Int) -> Text {
   notification = notifications.get(index) else return "nothing more"
-  "{notification.event} at {notification.at}"
+  "{notification}"
 }

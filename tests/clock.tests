@@ -80,3 +80,9 @@ test "a wait that runs past the end of the clock's range never finishes" {
   expect network.collect(ticks) == [at(end_of_time - 5ms, :next(1))]
   expect network.next_due() is none
 }
+
+test "a notification prints as its event and its time" {
+  expect "{at(1s, :next(7))}" == "next(7) at 1s"
+  expect "{at(5ms, :complete)}" == "complete at 5ms"
+  expect "{at(2s, :error(:broken))}" == "error(broken) at 2s"
+}
