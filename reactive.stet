@@ -97,6 +97,8 @@ pub fn Network.unsubscribe(
   edit self,
   subscriber: Subscriber,
 ) -> ignorable List<Notification<V, E>> {
+  claim not @is_subscribed(subscriber)
+
   @engine.unsubscribe(subscriber)
   @engine.collect(subscriber)
 }
