@@ -12,3 +12,10 @@
 5. Once I've switched to a new inner stream, I never hear from the old one.
 6. A debounced value only comes after a full quiet period, or at completion, and throttled values never come closer together than the window.
 7. A timeline test passes only if the stream sent just what I drew, at the times that I drew.
+
+## Other rules
+- A wait that would end past the clock's range (about 36,000 years) never ends.
+- A network keeps each input and share that it has made for as long as it lives. For replies to many requests, use one input, and filter it by a tag that holds the request's id.
+- An input, a subscriber or a shared stream isn't checked against the network that it's used with. In another network it means whatever has the same number there, or panics.
+- A step that switches to a stream which at once runs that step again, without end, never returns.
+- A mismatch draws an event that falls between frames in the frame that it's inside, and one that isn't in the legend as `?`. Its first line gives the exact time and value.
