@@ -1,79 +1,181 @@
-// Compares the network with a model that has no state, queue or timers. It works out a stream's
-// whole history from its upstreams' whole histories, by the rules in README.md. It leaves out
-// shares, which rules.tests compares with unshared streams.
+// Compares the network with a model that has no queue or timers. It works out a stream's whole
+// history from its upstreams' whole histories, by the rules in README.md.
 
 import random
 import reactive { Edge, Notification }
 
 import ./numbers { NumberEvent, Problem, Step, steps }
-import ./worlds { Move, Plan, Run, random_world, worlds_per_seed }
+import ./worlds { Plan, Run, World, input_count, random_world, worlds_per_seed }
 
-test "the network agrees with the model" (seed: u64) {
+test "the network agrees with the model" (seed: u64) { compare_worlds(seed, share_count: 0) }
+
+test "a network with shares agrees with the model" (seed: u64) {
+  compare_worlds(seed, share_count: 4)
+}
+
+fn compare_worlds(seed: u64, share_count: Size) {
   var rng = random.new(seed)
   for _ in 0..worlds_per_seed {
-    moves = random_world(edit rng, share_count: 0).moves
-    var run = Run.new([])
-    for move in moves { run.play(move) }
+    world = random_world(edit rng, share_count)
+    var run = Run.new(world.shares)
+    for move in world.moves { run.play(move) }
     run.collect()
-    expect run.heard == predict(moves)
+
+    prediction = predict(world)
+    expect run.heard == prediction.heard
+    expect run.inputs.map(input => run.network.is_observed(input)) == prediction.is_observed
   }
 }
 
-// Orders everything that happens. It begins with the time in milliseconds, and what a thing causes
-// extends that thing's stamp, so it comes before whatever is next.
-type Stamp = List<Int>
+// Orders everything that happens. What a thing sets off extends that thing's path, so it comes
+// before whatever is next.
+data Stamp {
+  cause: List<Int>,          // A timer or a move. It begins with the time in milliseconds.
+  launches: List<Int> = [],  // Places the start of a share, if one has started since the cause.
+  path: List<Int> = [],
+}
 
-// At any one time, timers come before the caller's moves, and older operators go first.
-fn timer_stamp(time: Int, started: Stamp) -> Stamp { [time, 0] + started + [-1] }
-fn move_stamp(time: Int, index: Int) -> Stamp { [time, 1, index] }
-fn listener_stamp(push: Stamp, started: Stamp) -> Stamp { push + started + [-1] }
+Stamp is Ordered
+
+fn Stamp.time(self) -> Int { @cause[0] }
+fn Stamp.then(self, turns: [Int]) -> Stamp { Stamp { ..self, path: @path + turns } }
+
+// The stamp as a list that sorts in the same way, for use as a part of another stamp.
+fn Stamp.key(self) -> List<Int> { @cause + [-1] + @launches + [-1] + @path + [-1] }
+
+// Where an operator's timers go among those of the same time.
+type Turn = List<Int>
+
+// At any one time, timers come before the caller's moves.
+fn timer_stamp(time: Int, turn: Turn) -> Stamp { Stamp { cause: [time, 0] + turn } }
+fn move_stamp(time: Int, index: Int) -> Stamp { Stamp { cause: [time, 1, index] } }
+
+// A share starts after everything else that its cause sets off. That includes the start of any
+// newer share that's waiting, even if this one was asked for while another was starting.
+fn launch_stamp(asked: Stamp, tier: Int) -> Stamp {
+  Stamp { cause: asked.cause, launches: asked.launches.filter(other => other >= tier) + [tier] }
+}
 
 data Happening { stamp: Stamp, event: NumberEvent }
 type History = List<Happening>
 
-fn Happening.time(self) -> Int { @stamp[0] }
+fn Happening.time(self) -> Int { @stamp.time() }
 fn Happening.instead(self, event: NumberEvent) -> Happening { Happening { stamp: @stamp, event } }
 
 fn Happening.then_complete(self) -> Happening {
-  Happening { stamp: @stamp + [1], event: :complete }
+  Happening { stamp: @stamp.then([1]), event: :complete }
 }
 
 fn Happening.with_first(self, event: NumberEvent) -> Happening {
-  Happening { stamp: @stamp + [0], event }
+  Happening { stamp: @stamp.then([0]), event }
 }
 
-data Model { pushes: List<History> = [[], []], end: Int = 0 }
+// A stretch of time for which something listens to an input or a share.
+data Listening { source: Int, started: Stamp, stopped: Stamp }
 
-fn predict(moves: [Move]) -> List<List<Notification<Int, Problem>>> {
-  var model = Model {}, subscriptions = List<(Plan, Stamp)>(), departures = Map<Int, Stamp>()
-  for index, move in moves {
-    stamp = move_stamp(model.end, index)
+data Model {
+  sent: List<History>,  // By each input, and then by each share.
+  end: Stamp,
+  tier: Int = 0,  // Whose operators these are: 0 for a subscriber's, 1 for the newest share's, …
+  listenings: List<Listening> = [],
+}
+
+data Prediction { heard: List<List<Notification<Int, Problem>>>, is_observed: List<Bool> }
+
+fn predict(world: World) -> Prediction {
+  var sent = List.filled(input_count + world.shares.size, History()), now = 0
+  var subscriptions = List<(Plan, Stamp)>(), departures = Map<Int, Stamp>()
+  for index, move in world.moves {
+    stamp = move_stamp(now, index)
     match move {
       :subscribe(plan) => subscriptions.push((plan, stamp))
       :unsubscribe(subscriber) => _ = departures.get_or_insert(subscriber, stamp)
-      :push(input, event) => model.pushes[input].push(Happening { stamp, event })
-      :wait(ms) => model.end += ms
+      :push(input, event) => sent[input].push(Happening { stamp, event })
+      :wait(ms) => now += ms
     }
   }
 
-  List.filled_by(subscriptions.size, subscriber => {
-    (plan, started) = subscriptions[subscriber]
-    departure = departures.get(subscriber) else move_stamp(model.end, moves.size)
-    heard = model.history(plan, started).filter(happening => happening.stamp < departure)
-    heard.map(happening => Notification { at: happening.time() * 1ms, event: happening.event })
-  })
+  // What a share sends depends on when it has listeners, and that depends on what it has sent. So
+  // this guesses that they send nothing, and corrects the guess until it stands. Nothing depends on
+  // its own future, so each guess is right for longer than the last.
+  end = move_stamp(now, world.moves.size)
+  loop {
+    var model = Model { sent, end }
+    heard = List.filled_by(subscriptions.size, subscriber => {
+      (plan, started) = subscriptions[subscriber]
+      history = model.history_until(plan, started, departures.get(subscriber) else end)
+      history.map(happening => Notification { at: happening.time() * 1ms, event: happening.event })
+    })
+
+    for index, plan in reverse world.shares {
+      model.tier += 1
+      model.sent[input_count + index] = model.sent_by_share(input_count + index, plan)
+    }
+
+    if model.sent == sent {
+      is_observed = List.filled_by(input_count, input => {
+        model.listenings_to(input).any(listening => listening.stopped == end)
+      })
+
+      return Prediction { heard, is_observed }
+    }
+
+    sent = model.sent
+  }
 }
 
-fn Model.history(self, plan: Plan, started: Stamp) -> History {
-  first = started + [0]  // When the first upstream starts.
-  until_ending(match plan {
-    :source(input) => heard_from(until_ending(@pushes[input]), started)
-    :script(script) => played(script, started)
+// Leaves out those that were called off before they began.
+fn Model.listenings_to(self, source: Int) -> List<Listening> {
+  @listenings.filter(l => l.source == source and l.started < l.stopped).sorted_by(l => l.started)
+}
+
+// A share runs from when it gains a listener until it ends or has none, and then starts afresh.
+fn Model.sent_by_share(edit self, source: Int, plan: Plan) -> History {
+  listenings = @listenings_to(source)
+  var sent = History(), idle_since = Stamp { cause: [] }
+  for first in listenings {
+    started = launch_stamp(first.started, @tier)
+    if first.started < idle_since or first.stopped < started { continue }
+
+    idle_since = first.stopped
+    for other in listenings {
+      if other.started < idle_since and idle_since < other.stopped { idle_since = other.stopped }
+    }
+
+    history = @history_until(plan, started, idle_since)
+    if ending_of(history) is some(ending) { idle_since = ending.stamp }
+    sent.append(history)
+  }
+
+  sent
+}
+
+fn Model.history_until(edit self, plan: Plan, started: Stamp, stopped: Stamp) -> History {
+  listening_count = @listenings.size
+  history = @history(plan, started)
+  @stop_listenings(listening_count, stopped)
+  history.filter(h => h.stamp < stopped)
+}
+
+fn Model.stop_listenings(edit self, from: Size, stopped: Stamp) {
+  for edit listening in @listenings[from..] {
+    if stopped < listening.stopped { listening.stopped = stopped }
+  }
+}
+
+fn Model.history(edit self, plan: Plan, started: Stamp) -> History {
+  first = started.then([0])  // When the first upstream starts.
+  turn: Turn = [@tier] + started.key()
+  listening_count = @listenings.size
+  history = until_ending(match plan {
+    :source(source) => @listen(source, started)
+    :script(script) => played(script, started, turn)
     :interval(period) => {
-      tick_count = max(@end - started[0], 0) / period
+      tick_count = max(@end.time() - started.time(), 0) / period
       played(
         List.filled_by(tick_count, tick => ((tick + 1) * period, NumberEvent.next(1))),
         started,
+        turn,
       )
     }
     :map(upstream, step) => mapped(@history(upstream, first), step)
@@ -83,20 +185,23 @@ fn Model.history(self, plan: Plan, started: Stamp) -> History {
     :scan(upstream) => scanned(@history(upstream, first))
     :take_first(_, 0) | :merge([]) | :combine([]) => [Happening { stamp: first, event: :complete }]
     :take_first(upstream, count) => taken(@history(upstream, first), count)
-    :debounce(upstream, quiet) => debounced(@history(upstream, first), quiet, started)
-    :throttle(upstream, window, edge) => throttled(@history(upstream, first), window, edge, started)
-    :delay(upstream, wait) => delayed(@history(upstream, first), wait, started)
+    :debounce(upstream, quiet) => debounced(@history(upstream, first), quiet, turn)
+    :throttle(upstream, window, edge) => throttled(@history(upstream, first), window, edge, turn)
+    :delay(upstream, wait) => delayed(@history(upstream, first), wait, turn)
     :merge(upstreams) => merged(@histories(upstreams, started))
     :combine(upstreams) => combined(@histories(upstreams, started))
     :switch(outer, inner) => @switched(@history(outer, first), inner)
     :recover(upstream, fallback) => @history(upstream, first).flat_map(h => {
-      if h.event is :error(_) { @history(fallback, h.stamp + [0]) } else { [h] }
+      if h.event is :error(_) { @history(fallback, h.stamp.then([0])) } else { [h] }
     })
   })
+
+  if ending_of(history) is some(ending) { @stop_listenings(listening_count, ending.stamp) }
+  history
 }
 
-fn Model.histories(self, plans: [Plan], started: Stamp) -> List<History> {
-  List.filled_by(plans.size, slot => @history(plans[slot], started + [slot]))
+fn Model.histories(edit self, plans: [Plan], started: Stamp) -> List<History> {
+  List.filled_by(plans.size, slot => @history(plans[slot], started.then([slot])))
 }
 
 // Sorts what happened, and drops whatever follows the first ending.
@@ -106,23 +211,24 @@ fn until_ending(history: History) -> History {
   in_order[..=ending]
 }
 
-fn heard_from(pushes: History, started: Stamp) -> History {
-  pushes.filter_map(push => {
-    if push.stamp > started {
-      Happening { stamp: listener_stamp(push.stamp, started), event: push.event }
-    } else if push.event.is_ending() {
-      Happening { stamp: started + [0], event: push.event }
-    } else {
-      none
-    }
-  })
+fn ending_of(history: History) -> Happening? { history.first_where(h => h.event.is_ending()) }
+
+// Listeners hear an event oldest first. A late one is told how an input ended, but not a share.
+fn Model.listen(edit self, source: Int, started: Stamp) -> History {
+  @listenings.push(Listening { source, started, stopped: @end })
+  if source < input_count and ending_of(@sent[source]) is some(ending) and ending.stamp < started {
+    return [Happening { stamp: started.then([0]), event: ending.event }]
+  }
+
+  later = @sent[source].filter(h => h.stamp > started)
+  later.map(h => Happening { stamp: h.stamp.then(started.key()), event: h.event })
 }
 
-fn played(script: [(Int, NumberEvent)], started: Stamp) -> History {
+fn played(script: [(Int, NumberEvent)], started: Stamp, turn: Turn) -> History {
   List.filled_by(script.size, index => {
     (offset, event) = script[index]
-    cause = if offset == 0 { started } else { timer_stamp(started[0] + offset, started) }
-    Happening { stamp: cause + [index], event }
+    cause = if offset == 0 { started } else { timer_stamp(started.time() + offset, turn) }
+    Happening { stamp: cause.then([index]), event }
   })
 }
 
@@ -158,14 +264,14 @@ fn taken(history: History, count: Int) -> History {
   history[..count - 1] + [last.with_first(last.event), last.then_complete()]
 }
 
-fn debounced(history: History, quiet: Int, started: Stamp) -> History {
+fn debounced(history: History, quiet: Int, turn: Turn) -> History {
   var sent = History()
   for index, h in history {
     following = history.get(index + 1)
     if h.event.is_ending() {
-      sent.push(Happening { stamp: h.stamp + [1], event: h.event })
+      sent.push(Happening { stamp: h.stamp.then([1]), event: h.event })
     } else if following is not some(next) or next.time() >= h.time() + quiet {
-      sent.push(Happening { stamp: timer_stamp(h.time() + quiet, started), event: h.event })
+      sent.push(Happening { stamp: timer_stamp(h.time() + quiet, turn), event: h.event })
     } else if next.event is :complete {
       sent.push(next.with_first(h.event))
     }
@@ -174,7 +280,7 @@ fn debounced(history: History, quiet: Int, started: Stamp) -> History {
   sent
 }
 
-fn throttled(history: History, window: Int, edge: Edge, started: Stamp) -> History {
+fn throttled(history: History, window: Int, edge: Edge, turn: Turn) -> History {
   var sent = History(), rest = history.filter(h => not h.event.is_ending())
   var reopened: Int? = none  // When a trailing value opened the next window.
   while rest.size > 0 {
@@ -184,22 +290,22 @@ fn throttled(history: History, window: Int, edge: Edge, started: Stamp) -> Histo
     rest.retain(h => h.time() >= closes)
     reopened = none
     if edge != :leading and last is some(event) {
-      sent.push(Happening { stamp: timer_stamp(closes, started) + [0], event })
+      sent.push(Happening { stamp: timer_stamp(closes, turn).then([0]), event })
       if edge == :both { reopened = closes }
     }
   }
 
-  ending = history.first_where(h => h.event.is_ending()) else return sent
+  ending = ending_of(history) else return sent
   if ending.event is :complete and sent.last() is some(last) and last.stamp > ending.stamp {
-    return sent + [Happening { stamp: last.stamp[..last.stamp.size - 1] + [1], event: :complete }]
+    return sent + [Happening { stamp: Stamp { ..last.stamp, path: [1] }, event: :complete }]
   }
 
   sent + [ending]
 }
 
-fn delayed(history: History, wait: Int, started: Stamp) -> History {
+fn delayed(history: History, wait: Int, turn: Turn) -> History {
   List.filled_by(history.size, index => Happening {
-    stamp: timer_stamp(history[index].time() + wait, started) + [index],
+    stamp: timer_stamp(history[index].time() + wait, turn).then([index]),
     event: history[index].event,
   })
 }
@@ -228,16 +334,18 @@ fn combined(histories: [History]) -> History {
   })
 }
 
-fn Model.switched(self, outer: History, inner: Plan) -> History {
+fn Model.switched(edit self, outer: History, inner: Plan) -> History {
   values = outer.filter(h => not h.event.is_ending())
   var abandoned = History(), lasting: List<History> = [outer.filter(h => h.event.is_ending())]
   for index, h in values {
     :next(value) = h.event else continue
-    history = mapped(@history(inner, h.stamp + [0, 0]), :plus(value))
-    if values.get(index + 1) is some(successor) {
-      abandoned.append(history.filter(i => i.stamp < successor.stamp and i.event is not :complete))
-    } else {
+    successor = values.get(index + 1)
+    stopped = successor?.stamp else @end
+    history = mapped(@history_until(inner, h.stamp.then([0, 0]), stopped), :plus(value))
+    if successor is none {
       lasting.push(history)
+    } else {
+      abandoned.append(history.filter(i => i.event is not :complete))
     }
   }
 
