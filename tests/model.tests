@@ -190,7 +190,9 @@ fn Model.history(edit self, plan: Plan, started: Stamp) -> History {
     :delay(upstream, wait) => delayed(@history(upstream, first), wait, turn)
     :merge(upstreams) => merged(@histories(upstreams, started))
     :combine(upstreams) => combined(@histories(upstreams, started))
-    :switch(outer, inner) => @switched(@history(outer, first), inner)
+    :switch(outer, inner) => @switched(@history(outer, first), value => :map(inner, :plus(value)))
+    :pick(outer, inners) =>
+      @switched(@history(outer, first), value => inners[value.floor_mod(inners.size)])
     :recover(upstream, fallback) => @history(upstream, first).flat_map(h => {
       if h.event is :error(_) { @history(fallback, h.stamp.then([0])) } else { [h] }
     })
@@ -334,14 +336,14 @@ fn combined(histories: [History]) -> History {
   })
 }
 
-fn Model.switched(edit self, outer: History, inner: Plan) -> History {
+fn Model.switched(edit self, outer: History, inner_for: fn(Int) -> Plan) -> History {
   values = outer.filter(h => not h.event.is_ending())
   var abandoned = History(), lasting: List<History> = [outer.filter(h => h.event.is_ending())]
   for index, h in values {
     :next(value) = h.event else continue
     successor = values.get(index + 1)
     stopped = successor?.stamp else @end
-    history = mapped(@history_until(inner, h.stamp.then([0, 0]), stopped), :plus(value))
+    history = @history_until(inner_for(value), h.stamp.then([0, 0]), stopped)
     if successor is none {
       lasting.push(history)
     } else {

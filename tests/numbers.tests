@@ -14,6 +14,8 @@ pub type Step =
   | difference
   | at_most(Int)
   | offset(Numbers)  // Switches to this stream, with the value added to each of its own.
+  // Switches to the stream at the value's position, counting round and round.
+  | pick(List<Numbers>)
 
 pub type Numbers = Stream<Int, Problem, Step>
 pub type NumberNetwork = Network<Int, Problem, Step>
@@ -27,6 +29,7 @@ pub fn steps(step: Step, values: [Int]) -> Answer<Int, Problem, Step> {
     :sum => :value(values.sum())
     :difference => :value(values[0] - values[1])
     :offset(inner) => :stream(inner.map(:plus(values[0])))
+    :pick(inners) => :stream(inners[values[0].floor_mod(inners.size)])
     :at_most(limit) => if values.sum() <= limit { :value(values.sum()) } else { :error(:too_big) }
   }
 }

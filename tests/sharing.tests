@@ -64,6 +64,18 @@ test "a wait ends before a simultaneous event, even one from an older share" {
   bench.check_all([(shared, "-1-2-|"), (bench.share(settled), "---1-(2|)")], steps)
 }
 
+test "simultaneous timers go off for subscribers first, and then in shares, newest first" {
+  var bench = new_bench()
+  shares = List.filled_by(4, index => bench.share(Numbers.timer(10ms, index)))
+  bench.check(Numbers.merge(shares + [Numbers.timer(10ms, 9)]), "-(93210|)", steps)
+
+  // It's the same if the older shares are the first to start.
+  staggered = List.filled_by(4, index => bench.share(Numbers.timer((4 - index) * 10ms, index)))
+  starts = List.filled_by(4, index => Numbers.timer(index * 10ms, index))
+  joined = starts.map(start => start.switch_map(:pick(staggered)))
+  bench.check(Numbers.merge(joined), "----(3210|)", steps)
+}
+
 test "a share can switch to an older one" {
   var bench = new_bench()
   inner = bench.share(bench.hot("-1-2"))

@@ -6,6 +6,27 @@ test "switch_map abandons the old inner stream" {
   bench.check(bench.hot("2-4----6|").switch_map(:offset(reply)), "-2-4-5--6-7|", steps)
 }
 
+test "an abandoned inner stream is never heard, whatever kind it is" {
+  var bench = new_bench()
+  input = bench.hot("-1-2-3#")
+  shared = bench.share(input)
+  inners = [input, bench.cold("-1-2-3#"), shared, bench.share(shared), Numbers.merge([shared])]
+  inner = inners[each(0..inners.size)]
+  switching = bench.hot("0-1").switch_map(:pick([inner, Numbers.silent()]))
+  bench.check(switching, "-1", steps)
+
+  // Nor is it when another subscriber keeps it running.
+  bench.check_all([(switching, "-1"), (inner, "-1-2-3#")], steps)
+}
+
+test "switching away from a share stops it, unless someone else is listening" {
+  var bench = new_bench()
+  counts = bench.share(Numbers.interval(10ms, 1).scan(0, :sum))
+  switching = bench.hot("0-1-0").switch_map(:pick([counts, Numbers.silent()]))
+  bench.check(switching, "-12--1(2!)", steps)
+  bench.check_all([(switching, "-12--5(6!)"), (counts, "-12345(6!)")], steps)
+}
+
 test "it completes when both the outer and the last inner stream have" {
   var bench = new_bench()
   reply = bench.cold("-0|")

@@ -26,6 +26,7 @@ pub type Plan =
   | merge(List<Plan>)
   | combine(List<Plan>)
   | switch(Plan, Plan)
+  | pick(Plan, List<Plan>)  // A switch with no operator between it and its inner stream.
   | recover(Plan, Plan)
 
 // An unsubscribe names a subscriber by how many came before it.
@@ -55,7 +56,7 @@ fn random_plan(edit rng: Rng, depth: Int, source_count: Int) -> Plan {
   first = random_plan(edit rng, depth - 1, source_count)
   second = random_plan(edit rng, depth - 1, source_count)
   small = 1 + rng.below(4)
-  match rng.below(15) {
+  match rng.below(17) {
     0 => :map(first, if small == 1 { :at_most(7) } else { :plus(small) })
     1 => :filter(first)
     2 => :filter_changes(first)
@@ -67,6 +68,7 @@ fn random_plan(edit rng: Rng, depth: Int, source_count: Int) -> Plan {
     9..=10 => :merge([first, second, random_source(edit rng, source_count)][..rng.below(4)])
     11 => :combine([first, second, random_source(edit rng, source_count)][..rng.below(4)])
     12..=13 => :switch(first, second)
+    14..=15 => :pick(first, [second, random_source(edit rng, source_count)])
     else => :recover(first, second)
   }
 }
@@ -162,6 +164,7 @@ fn Run.build(self, plan: Plan) -> Numbers {
     :merge(upstreams) => Numbers.merge(upstreams.map(upstream => @build(upstream)))
     :combine(upstreams) => Numbers.combine_latest(upstreams.map(upstream => @build(upstream)), :sum)
     :switch(outer, inner) => @build(outer).switch_map(:offset(@build(inner)))
+    :pick(outer, inners) => @build(outer).switch_map(:pick(inners.map(inner => @build(inner))))
     :recover(upstream, fallback) => @build(upstream).recover(@build(fallback))
   }
 }
