@@ -111,7 +111,7 @@ test "only a pause in the typing starts a search" {
 }
 ```
 
-A `hot` timeline plays once from time zero, and a `cold` one starts afresh for each subscriber. `check_all` checks several subscribers in one run. A check goes on until no timer is left, so end an endless stream's timeline with `!`. A mismatch gives the first difference, and draws both timelines.
+A `hot` timeline plays once from time zero, and a `cold` one starts afresh for each subscriber. `check_all` checks several subscribers in one run. Within a frame, timers go off first. Then subscribers come in the order of their cases, hot inputs send in the order that they were made, and subscribers leave. A check goes on until no timer is left, so end an endless stream's timeline with `!`. A mismatch gives the first difference, and draws both timelines.
 
 ## What's proved
 - **Advancing in one jump or in any smaller steps leaves the same network,** with the same notifications and timestamps (proved.stet). This is for a step function that has no effects, and for calls that return. It's checked with Int values, errors and tags, and any table of answers.

@@ -23,6 +23,36 @@ test "a subscriber still gets the events of the frame that it leaves in" {
   bench.check(bench.cold("1-2-3|"), "1!", steps)
 }
 
+test "within a frame, hot inputs send in the order that they were made" {
+  var bench = new_bench()
+  first = bench.hot(" -(12)-7")
+  second = bench.hot("5(34)-8")
+  third = bench.hot(" --   69")
+  bench.check(Numbers.merge([third, second, first]), "5(1234)6(789)", steps)
+}
+
+test "within a frame, timers go off, and then subscribers come in the order of their cases" {
+  var bench = new_bench()
+  ticks = bench.share(bench.cold("-1-2"))
+  bench.check_all([(ticks, "-1-2"), (ticks, "-^-2")], steps)
+
+  // Only the one who starts this share hears what it sends at once.
+  burst = bench.share(bench.cold("1-2"))
+  bench.check_all([(burst, "-(^1)-2"), (burst, "-^-2"), (burst, "-^-2")], steps)
+
+  // One who comes as another leaves keeps it running.
+  bench.check_all([(burst, "1!"), (burst, "-^2")], steps)
+}
+
+test "every case is compared, however many there are" {
+  wrong_case = each(0..12)
+  var bench = new_bench(), blamed: Int? = none
+  numbers = bench.hot("-1|")
+  cases = List.filled_by(12, case => (numbers, if case == wrong_case { "-2|" } else { "-1|" }))
+  bench.check_all(cases, steps) catch Mismatch(wrong) { blamed = wrong.case }
+  expect blamed == wrong_case
+}
+
 test "any difference in a value, a time, an order or an ending is a mismatch" {
   wrong = each("-1(23)", "-1(23)#", "-1(32)|", "1-(23)|", "-4(23)|", "-1(23)-|", "-1(233)|", "")
   var bench = new_bench()
