@@ -83,13 +83,55 @@ pub fn Bench.share(edit self, upstream: Stream<V, E, Tag>) -> Stream<V, E, Tag> 
 // first frame, and leaves at the !, if there is one. Each check starts from time zero.
 pub fn Bench.check(self, stream: Stream<V, E, Tag>, expected: Str, steps: Steps<V, E, Tag>)
     fails BadTimeline | Mismatch | StillRunning {
+  claim succeeds == @goes_as_drawn([(stream, expected)], steps)
+
   @check_all([(stream, expected)], steps)
 }
 
 // Like `check`, with a subscriber for each case, all in one run.
 pub fn Bench.check_all(self, cases: [(Stream<V, E, Tag>, Str)], steps: Steps<V, E, Tag>)
     fails BadTimeline | Mismatch | StillRunning {
-  expected = cases.map(case => @notation.read(case.1))
+  claim succeeds == @goes_as_drawn(cases, steps)
+
+  expected = @read_all(cases)
+  outcome = @play(cases, expected, steps)
+  for case, timeline in expected { @compare(case, timeline, outcome.received[case]) }
+  if outcome.is_still_running { fail StillRunning { overtime: @overtime } }
+}
+
+// Whether every case can be read, its subscriber gets just what's drawn, and no timer is left.
+spec fn Bench.goes_as_drawn(
+  self,
+  cases: [(Stream<V, E, Tag>, Str)],
+  steps: Steps<V, E, Tag>,
+) -> Bool {
+  expected = @read_all(cases) catch _ { return false }
+  outcome = @play(cases, expected, steps)
+  not outcome.is_still_running
+    and every case in 0..cases.size { outcome.received[case] == expected[case].notifications }
+}
+
+fn Bench.read_all(self, cases: [(Stream<V, E, Tag>, Str)]) -> List<Timeline<V, E>>
+    fails BadTimeline {
+  claim if succeeds {
+    result.size == cases.size
+      and every case in 0..cases.size { result[case] == @notation.read(cases[case].1) }
+  }
+
+  cases.map(case => @notation.read(case.1))
+}
+
+// What each case's subscriber got, and whether a timer was left.
+data Outcome<V, E> { received: List<List<Notification<V, E>>>, is_still_running: Bool }
+
+fn Bench.play(
+  self,
+  cases: [(Stream<V, E, Tag>, Str)],
+  expected: [Timeline<V, E>],
+  steps: Steps<V, E, Tag>,
+) -> Outcome<V, E> {
+  claim result.received.size == cases.size
+
   var network = copy @network, subscribers = Map<Size, Subscriber>()
   var received = List.filled(cases.size, List<Notification<V, E>>())
   for cue in @cues_for(expected) {
@@ -107,12 +149,8 @@ pub fn Bench.check_all(self, cases: [(Stream<V, E, Tag>, Str)], steps: Steps<V, 
   if last_expected is some(time) and time > network.now { advance(edit network, time, steps) }
   for _ in 0..@overtime { advance(edit network, network.next_due() else break, steps) }
 
-  for case, timeline in expected {
-    received[case].append(network.collect(subscribers[case]))
-    @compare(case, timeline, received[case])
-  }
-
-  if network.next_due() is not none { fail StillRunning { overtime: @overtime } }
+  for case in 0..cases.size { received[case].append(network.collect(subscribers[case])) }
+  Outcome { received, is_still_running: network.next_due() is not none }
 }
 
 fn Bench.cues_for(self, expected: [Timeline<V, E>]) -> List<Cue<V, E, Tag>> {
