@@ -1,0 +1,103 @@
+// Looks inside the engine after each call, for leftovers that no subscriber could notice except as
+// memory that keeps growing.
+
+import random
+
+import /tests/numbers { NumberNetwork, Numbers, Problem, Step, steps }
+import /tests/worlds { Run, random_world, worlds_per_seed }
+
+type NumberEngine = Engine<Int, Problem, Step>
+
+test "the engine keeps just what its live subscriptions need" (seed: u64) {
+  var rng = random.new(seed)
+  for _ in 0..worlds_per_seed {
+    world = random_world(edit rng, share_count: 3)
+    var run = Run.new(world.shares)
+    for move in world.moves {
+      run.play(move)
+      engine = run.network.engine
+      expect engine.work.is_empty() and engine.shares_to_start.is_empty()
+      expect engine.roots.keys().sorted() == run.subscribers.filter(s => engine.is_subscribed(s))
+      expect Set.of(engine.nodes.keys()) == needed_nodes(engine)
+      check_listeners(engine)
+      check_alarms(engine, run.network.now.micros())
+    }
+  }
+}
+
+test "a subscription leaves nothing behind, however it ends" {
+  ending = each(Event<Int, Problem>.complete, :error(:broken), :next(1))
+  var network = NumberNetwork.new()
+  input = network.input()
+  shared = network.share(Numbers.merge([input.stream(), Numbers.timer(1s, 1)]))
+  subscriber = network.subscribe(shared.throttle(1h), steps)
+  network.push_event(input, ending, steps)
+  network.advance_to(1s, steps)
+  if ending is :next(_) { network.unsubscribe(subscriber) }
+
+  engine = network.engine
+  expect engine.roots.is_empty() and engine.nodes.is_empty() and engine.alarms.is_empty()
+  expect engine.inputs[0].listeners.is_empty()
+  expect engine.shares[0].listeners.is_empty() and engine.shares[0].root is none
+}
+
+test "a switch doesn't grow with the number of times that it switches" {
+  inner = each(Numbers.silent(), Numbers.empty(), Numbers.timer(1h, 1).delay(1h))
+  var network = NumberNetwork.new()
+  input = network.input()
+  _ = network.subscribe(input.stream().switch_map(:pick([inner])), steps)
+  network.push(input, 0, steps)
+  at_first = footprint(network.engine)
+  for value in 0..100 { network.push(input, value, steps) }
+  expect footprint(network.engine) == at_first
+}
+
+fn footprint(engine: NumberEngine) -> Int {
+  engine.alarms.size() + engine.nodes.values().sum(node => 1 + node.upstreams.size)
+}
+
+// The nodes whose events can reach a subscriber.
+fn needed_nodes(engine: NumberEngine) -> Set<NodeId> {
+  var needed = Set<NodeId>(), unvisited = engine.roots.values()
+  while unvisited.pop() is some(id) {
+    if needed.has(id) { continue }
+    needed.add(id)
+    node = engine.nodes[id]
+    unvisited.extend(node.upstreams.filter(upstream => engine.nodes.has(upstream)))
+    if node.operator is :shared(index) {
+      unvisited.push(
+        engine.shares[index].root else panic("a share has listeners, but isn't running")
+      )
+    }
+  }
+
+  needed
+}
+
+fn check_listeners(engine: NumberEngine) {
+  for index, input in engine.inputs {
+    expect input.listeners.keys() == nodes_where(engine, node => node.operator == :input(index))
+  }
+
+  for index, share in engine.shares {
+    expect share.listeners.keys() == nodes_where(engine, node => node.operator == :shared(index))
+
+    // One copy of its upstream runs if anything listens, and otherwise none does.
+    copies = nodes_where(engine, node => node.target == :share(index))
+    expect copies.size == min(share.listeners.size(), 1) and copies.first() == share.root
+  }
+}
+
+fn nodes_where(
+  engine: NumberEngine,
+  is_wanted: fn(Node<Int, Problem, Step>) -> Bool,
+) -> List<NodeId> {
+  engine.nodes.keys().filter(id => is_wanted(engine.nodes[id])).sorted()
+}
+
+// There's one alarm for each operator that's waiting, and none is overdue.
+fn check_alarms(engine: NumberEngine, now: Time) {
+  waits = engine.nodes.filter_map((id, node) => (id, try node.operator.due()))
+  expect engine.alarms.keys().map(alarm => (alarm.node, alarm.due)).sorted() == waits.sorted()
+  expect waits.all(((_, due)) => due > now)
+}
