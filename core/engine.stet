@@ -71,6 +71,15 @@ pub type Engine<V: Owned + Copy, E: Owned + Copy, Tag: Owned + Copy> {
   inboxes: Inboxes<V, E> = Inboxes.new(),
   work: List<Work<V, E, Tag>> = [],  // The last item is done first. It's empty between calls.
 }
+  // A subscriber is only fed by its root, and only has one while its inbox is open. So nothing is
+  // sent to one that has ended, and none that has ended is kept.
+  claim every id, node in @nodes {
+    if node.target is :subscriber(subscriber) { @roots.get(subscriber) == id }
+  }
+  claim every subscriber, _ in @roots { @inboxes.is_open(subscriber) }
+  claim every work in @work { work is not :start(_, :subscriber(_)) }
+
+  claim every id, _ in @nodes { id < @next_id }
 
 pub fn Engine.new() -> Engine<V, E, Tag> { Engine {} }
 
@@ -118,8 +127,9 @@ pub fn Engine.subscribe(
 }
 
 pub fn Engine.unsubscribe(edit self, subscriber: Subscriber) {
+  if @roots.get(subscriber) is some(root) { @stop(root) }
+  _ = @roots.swap_remove(subscriber)
   @inboxes.close(subscriber)
-  if @roots.swap_remove(subscriber) is some(root) { @stop(root) }
 }
 
 pub fn Engine.is_subscribed(self, subscriber: Subscriber) -> Bool { @inboxes.is_open(subscriber) }
@@ -143,7 +153,11 @@ pub fn Engine.ring_next(edit self, steps: Steps<V, E, Tag>) {
 }
 
 fn Engine.finish_work(edit self, now: Time, steps: Steps<V, E, Tag>) {
+  claim @revives_nothing(old self)
+
   while (@work.pop() else @next_share_to_start()) is some(work) {
+    invariant @revives_nothing(old self)
+
     match take work {
       :start(stream, target) => @start(stream, target, now)
       :send(sender, event) => @send(sender, event, now, steps)
@@ -155,6 +169,9 @@ fn Engine.finish_work(edit self, now: Time, steps: Steps<V, E, Tag>) {
 // A share only starts when there's nothing else to do, and the newest goes first. So all the
 // listeners that one call gives it are in place before it sends anything.
 fn Engine.next_share_to_start(edit self) -> Work<V, E, Tag>? {
+  claim result is not some(:start(_, :subscriber(_)))
+  claim @revives_nothing(old self)
+
   while @shares_to_start.pop_last() is some(index) {
     share = @shares[index]
     if not share.listeners.is_empty() { return :start(share.upstream, :share(index)) }
@@ -174,6 +191,10 @@ fn broadcast<V: Owned + Copy, E: Owned + Copy, Tag: Owned + Copy>(
 
 // Starts a stream's last operator, and leaves its upstreams as work to do.
 fn Engine.start(edit self, stream: Stream<V, E, Tag>, target: Target, now: Time) {
+  proved require if target is :subscriber(new) { @inboxes.is_open(new) and not @roots.has(new) }
+
+  claim @revives_nothing(old self)
+
   // An earlier upstream may have ended the operator that this one was for.
   if target is :node(downstream, _) and not @nodes.has(downstream) { return }
 
@@ -226,8 +247,14 @@ fn Engine.listen_to_share(edit self, id: NodeId, rank: Rank, index: Size) {
 
 // Stops a node and everything upstream of it, including any share that's left with no listener.
 fn Engine.stop(edit self, root: NodeId) {
+  claim not @nodes.has(root)
+  claim every id, node in @nodes { identical((old @nodes).get(id), some(node)) }
+
   var doomed: List<NodeId> = [root]
   while doomed.pop() is some(id) {
+    invariant not @nodes.has(root) or doomed == [root]
+    invariant every other, node in @nodes { identical((old @nodes).get(other), some(node)) }
+
     node = @nodes.swap_remove(id) else continue
     if node.operator is :input(input) { _ = @inputs[input].listeners.remove(id) }
     if node.operator is :shared(index) {
@@ -248,6 +275,10 @@ fn Engine.send(
   now: Time,
   steps: Steps<V, E, Tag>,
 ) {
+  // What a node had left to send when it stopped is dropped.
+  claim if not (old @nodes).has(sender) { identical(self, old self) }
+  claim @revives_nothing(old self)
+
   target = @nodes.get(sender)?.target else return
   if event.is_ending() { @stop(sender) }
 
@@ -270,6 +301,8 @@ fn Engine.send(
 
 // Lets a node send the next thing that it has due, and comes back to it once that has gone through.
 fn Engine.wake(edit self, id: NodeId, now: Time) {
+  claim @revives_nothing(old self)
+
   edit node = @nodes.get(id) else return
   if node.operator.due() is some(due) and due <= now {
     @work.push(:wake(id))
@@ -289,6 +322,8 @@ fn Engine.reset_alarm(edit self, id: NodeId) {
 }
 
 fn Engine.carry_out(edit self, id: NodeId, take reaction: Reaction<V, E, Tag>) {
+  claim @revives_nothing(old self)
+
   match take reaction {
     :nothing => {}
     :send(event) => @work.push(:send(id, event))
@@ -301,4 +336,10 @@ fn Engine.carry_out(edit self, id: NodeId, take reaction: Reaction<V, E, Tag>) {
       @work.push(:start(inner, :node(id, inner_slot)))
     }
   }
+}
+
+// Whether every node that had stopped `before` has stayed stopped.
+spec fn Engine.revives_nothing(self, before: Engine<V, E, Tag>) -> Bool {
+  @next_id >= before.next_id
+    and every id, _ in @nodes { before.nodes.has(id) or id >= before.next_id }
 }

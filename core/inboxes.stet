@@ -50,6 +50,7 @@ internal fn Inboxes.deliver(
   take notification: Notification<V, E>,
 ) {
   require @is_open(subscriber)
+  proved require @is_open(subscriber)
 
   claim identical(@waiting_for(subscriber), (old self).waiting_for(subscriber) + [old notification])
   claim @has_closed(subscriber) == (old notification.event is :complete | :error(_))
