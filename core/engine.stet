@@ -79,6 +79,12 @@ pub type Engine<V: Owned + Copy, E: Owned + Copy, Tag: Owned + Copy> {
   claim every subscriber, _ in @roots { @inboxes.is_open(subscriber) }
   claim every work in @work { work is not :start(_, :subscriber(_)) }
 
+  // A node knows of everything that feeds it, so a switch can find all that it has to stop.
+  claim every id, node in @nodes {
+    if node.target is :node(downstream, slot) {
+      downstream < id and if @nodes.get(downstream) is some(fed) { fed.upstreams.get(slot) == id }
+    }
+  }
   claim every id, _ in @nodes { id < @next_id }
 
 pub fn Engine.new() -> Engine<V, E, Tag> { Engine {} }
@@ -204,7 +210,14 @@ fn Engine.start(edit self, stream: Stream<V, E, Tag>, target: Target, now: Time)
   match target {
     :subscriber(subscriber) => @roots[subscriber] = id
     :share(share) => @shares[share].root = id
-    :node(downstream, _) => @nodes[downstream].upstreams.push(id)
+    :node(downstream, slot) => {
+      edit upstreams = @nodes[downstream].upstreams
+      if upstreams.size != slot {
+        panic("a node's upstreams start in the order of their slots")
+      }
+
+      upstreams.push(id)
+    }
   }
 
   var operator = stream.plan.operator
@@ -322,6 +335,14 @@ fn Engine.reset_alarm(edit self, id: NodeId) {
 }
 
 fn Engine.carry_out(edit self, id: NodeId, take reaction: Reaction<V, E, Tag>) {
+  // After a switch, nothing feeds the inner slot until the new stream starts, which is next.
+  claim if old reaction is :switch_to(inner) {
+    (every _, node in @nodes { node.target != :node(id, inner_slot) })
+      and @work.last() is some(:start(next, target))
+      and identical(next, inner)
+      and target == :node(id, inner_slot)
+  }
+
   claim @revives_nothing(old self)
 
   match take reaction {
@@ -332,7 +353,13 @@ fn Engine.carry_out(edit self, id: NodeId, take reaction: Reaction<V, E, Tag>) {
       @work.push(:send(id, :next(value)))
     }
     :switch_to(inner) => {
-      for stale in @nodes[id].upstreams.split_off(inner_slot) { @stop(stale) }
+      while @nodes[id].upstreams[inner_slot..].last() is some(stale) {
+        invariant @revives_nothing(old self)
+
+        @stop(stale)
+        _ = @nodes[id].upstreams.pop()
+      }
+
       @work.push(:start(inner, :node(id, inner_slot)))
     }
   }

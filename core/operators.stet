@@ -92,6 +92,11 @@ internal fn Operator.on_event(
   now: Time,
   steps: Steps<V, E, Tag>,
 ) -> Reaction<V, E, Tag> {
+  // Each value from a switch's outer stream either replaces the inner one or fails the switch.
+  claim if old self is :switch(_) and slot == 0 and old event is :next(_) {
+    result is :switch_to(_) | :send(:error(_))
+  }
+
   if edit self is :delay(delay) {
     delay.hold(event, now)
     return :nothing
