@@ -68,6 +68,16 @@ internal fn Operator.due(self) -> Time? {
 }
 
 internal fn Operator.on_alarm(edit self, now: Time) -> Reaction<V, E, Tag> {
+  proved require @due() is some(due) and due <= now
+
+  // A debounce sends what it held, once, and not before its quiet period is over.
+  claim if old self is :debounce(before) { before.due() is some(due) and due <= now }
+  claim if old self is :debounce(before) {
+    result is :send(:next(sent)) and identical(before.waiting(), some(sent)) and @due() is none
+  }
+
+  claim @keeps_throttling(old self, result, now)
+
   match edit self {
     :script(script) => :send(script.play_next())
     :interval(interval) => {
@@ -96,6 +106,18 @@ internal fn Operator.on_event(
   claim if old self is :switch(_) and slot == 0 and old event is :next(_) {
     result is :switch_to(_) | :send(:error(_))
   }
+
+  // Each value starts a debounce's quiet period again, and only completion cuts that short.
+  claim if old self is :debounce(before) {
+    self is :debounce(after) and match old event {
+      :next(value) => result is :nothing and after.has_restarted(before, value, now)
+      :complete => result is :send(:complete) | :send_and_complete(_)
+        and identical(result.value(), before.waiting())
+      :error(_) => result is :send(:error(_))
+    }
+  }
+
+  claim @keeps_throttling(old self, result, now)
 
   if edit self is :delay(delay) {
     delay.hold(event, now)
@@ -223,5 +245,23 @@ fn switched<V: Owned + Copy, E: Owned + Copy, Tag: Owned + Copy>(
     :stream(inner) => :switch_to(inner)
     :error(error) => :send(:error(error))
     else => panic("a step for switch_map must answer :stream or :error")
+  }
+}
+
+// The claims above are written in terms of these definitions.
+
+spec fn Reaction.value(self) -> V? {
+  if self is :send(:next(value)) | :send_and_complete(value) { value } else { none }
+}
+
+// Whether a throttle that sent a value did so a whole window after its last.
+spec fn Operator.keeps_throttling(
+  self,
+  before: Operator<V, E, Tag>,
+  reaction: Reaction<V, E, Tag>,
+  now: Time,
+) -> Bool {
+  if before is :throttle(earlier) {
+    self is :throttle(later) and later.keeps_its_distance(earlier, reaction.value(), now)
   }
 }

@@ -21,6 +21,13 @@ internal fn Debounce.release(edit self) -> V? {
   value
 }
 
+internal spec fn Debounce.waiting(self) -> V? { @held?.0 }
+
+// Whether it holds just this value, for a whole quiet period from `now`.
+internal spec fn Debounce.has_restarted(self, before: Debounce<V>, value: V, now: Time) -> Bool {
+  @quiet == before.quiet and identical(@waiting(), some(value)) and @due() == now + @quiet.micros()
+}
+
 // Which of a window's values a throttle sends.
 pub table Edge | is_leading: Bool | is_trailing: Bool {
   leading      | true             | false  // The one that opens it, at once.
@@ -98,7 +105,13 @@ internal fn Throttle.close(edit self, now: Time) -> V? {
 }
 
 // Whether a call that returned `sent` recorded it, and was a whole window after the last to do so.
-spec fn Throttle.keeps_its_distance(self, before: Throttle<V>, sent: V?, now: Time) -> Bool {
+internal spec fn Throttle.keeps_its_distance(
+  self,
+  before: Throttle<V>,
+  sent: V?,
+  now: Time,
+) -> Bool {
+  if @window != before.window { return false }
   if sent is none { return @last_sent == before.last_sent }
   @last_sent == now and if before.last_sent is some(last) { now - last >= @window.micros() }
 }

@@ -1,6 +1,6 @@
-import reactive { Edge }
+import reactive { Edge, Notification }
 
-import ./numbers { new_bench, steps }
+import ./numbers { NumberNetwork, Numbers, Problem, new_bench, steps }
 
 // Each input is tried hot and cold, since the two reach an operator in different ways.
 fn check_debounce(input: Str, output: Str) {
@@ -70,4 +70,57 @@ test "unsubscribing discards what's held" {
   for held in [input.debounce(30ms), input.throttle(30ms, :trailing), input.delay(30ms)] {
     expect bench.check(held, "--!", steps) succeeds
   }
+}
+
+// Microseconds, and few of them, so that a gap is often just as long as a wait.
+type Gap = Int where 0 <= it <= 8
+type Span = Int where 1 <= it <= 6
+
+// Pushes 0, 1, 2, … with these gaps before them, and completes long after. Returns when each was
+// pushed, and the values that came out, with their times.
+fn paced(gaps: [Gap], pace: fn(Numbers) -> Numbers) -> (List<Duration>, List<(Int, Duration)>) {
+  var network = NumberNetwork.new(), pushed = List<Duration>()
+  input = network.input()
+  subscriber = network.subscribe(pace(input.stream()), steps)
+  for value, gap in gaps {
+    network.advance_to(network.now + gap * 1us, steps)
+    network.push(input, value, steps)
+    pushed.push(network.now)
+  }
+
+  network.advance_to(network.now + 1s, steps)
+  network.push_event(input, :complete, steps)
+  (pushed, network.collect(subscriber).filter_map(timed_value))
+}
+
+fn timed_value(notification: Notification<Int, Problem>) -> (Int, Duration)? {
+  if notification.event is :next(value) { (value, notification.at) } else { none }
+}
+
+test "a debounced value never comes early, and the last is never lost" (
+  gaps: List<Gap>,
+  span: Span,
+) {
+  quiet = span * 1us
+  (pushed, heard) = paced(gaps, input => input.debounce(quiet))
+  for (value, time) in heard {
+    expect time - pushed[value] >= quiet
+    expect not pushed[value + 1..].any(later => later < time)
+  }
+
+  expect (heard.last()?.0 else -1) == gaps.size - 1
+}
+
+test "throttled values never crowd, repeat or go stale" (gaps: List<Gap>, span: Span, edge: Edge) {
+  window = span * 1us
+  (pushed, heard) = paced(gaps, input => input.throttle(window, edge))
+  for index, (value, time) in heard {
+    expect pushed[value] <= time <= pushed[value] + window
+    if heard.get(index - 1) is some((last_value, last_time)) {
+      expect time - last_time >= window and value > last_value
+    }
+  }
+
+  expect heard.is_empty() == gaps.is_empty()
+  if edge != :leading { expect (heard.last()?.0 else -1) == gaps.size - 1 }
 }
