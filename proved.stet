@@ -12,10 +12,14 @@ fn steps_match_a_jump<V: Owned + Copy, E: Owned + Copy, Tag: Owned + Copy>(
   steps: Steps<V, E, Tag>,
 ) -> ProofOnly<Bool> fails ClockWentBack {
   claim if succeeds { result }
+  claim succeeds == never_goes_back(start.now, stops + [end])
 
   var stepping = copy start
   for index, stop in stops + [end] {
     invariant clock.leads_to(start.engine, stepping.engine, stepping.now.micros(), steps)
+    invariant never_goes_back(start.now, (stops + [end])[..index])
+    invariant stepping.now == if index == 0 { start.now } else { (stops + [end])[index - 1] }
+    invariant start.now <= stepping.now
     invariant if index > stops.size {
       stepping.now == end and not stepping.engine.is_due_by(end.micros())
     }
@@ -34,6 +38,12 @@ fn steps_match_a_jump<V: Owned + Copy, E: Owned + Copy, Tag: Owned + Copy>(
   proof_only(identical(stepping, jumping))
 }
 
+spec fn never_goes_back(start: Duration, times: [Duration]) -> Bool {
+  every index in 0..times.size {
+    times[index] >= if index == 0 { start } else { times[index - 1] }
+  }
+}
+
 // A generic function is only proved for what it's called with. These steps look their answers up in
 // a table, so they can stand for any others.
 pub fn steps_match_a_jump_for(
@@ -43,6 +53,7 @@ pub fn steps_match_a_jump_for(
   answers: Map<(Int, List<Int>), Answer<Int, Int, Int>>,
 ) -> ProofOnly<Bool> fails ClockWentBack {
   claim if succeeds { result }
+  claim succeeds == never_goes_back(start.now, stops + [end])
 
   steps_match_a_jump(
     start,

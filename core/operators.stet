@@ -71,9 +71,12 @@ internal fn Operator.on_alarm(edit self, now: Time) -> Reaction<V, E, Tag> {
   proved require @due() is some(due) and due <= now
 
   // A debounce sends what it held, once, and not before its quiet period is over.
-  claim if old self is :debounce(before) { before.due() is some(due) and due <= now }
   claim if old self is :debounce(before) {
-    result is :send(:next(sent)) and identical(before.waiting(), some(sent)) and @due() is none
+    before.due() is some(due)
+      and due <= now
+      and result is :send(:next(sent))
+      and identical(before.waiting(), some(sent))
+      and @due() is none
   }
 
   claim @keeps_throttling(old self, result, now)

@@ -17,6 +17,16 @@ BadScript is Shown {
 }
 
 internal fn check<V, E>(notifications: [Notification<V, E>]) fails BadScript {
+  // A script is accepted exactly if it starts no sooner than 0s, keeps its order and ends only
+  // once.
+  claim succeeds == every index in 0..notifications.size {
+    notifications[index].at >= 0s
+      and if index > 0 {
+        notifications[index - 1].event is :next(_)
+          and notifications[index - 1].at <= notifications[index].at
+      }
+  }
+
   for index, notification in notifications {
     if notification.at < 0s { fail :negative_time(index) }
     previous = notifications.get(index - 1) else continue

@@ -2,7 +2,7 @@
 // history from its upstreams' whole histories, by the rules in README.md.
 
 import random
-import reactive { Edge, Notification }
+import reactive { Edge, Notification, Period }
 
 import ./numbers { NumberEvent, Problem, Step, steps }
 import ./worlds { Plan, Run, World, input_count, random_world, worlds_per_seed }
@@ -13,15 +13,19 @@ test "a network with shares agrees with the model" (seed: u64) {
   compare_worlds(seed, share_count: 4)
 }
 
+// From the shortest time to about a century, with some that would show any rounding.
+const ticks: List<Period> = [1us, 1ms, 1_000_003us, 876_000h + 1us]
+
 fn compare_worlds(seed: u64, share_count: Size) {
   var rng = random.new(seed)
   for _ in 0..worlds_per_seed {
     world = random_world(edit rng, share_count)
-    var run = Run.new(world.shares)
+    tick = ticks[rng.below(ticks.size)]
+    var run = Run.new(world.shares, tick)
     for move in world.moves { run.play(move) }
     run.collect()
 
-    prediction = predict(world)
+    prediction = predict(world, tick)
     expect run.heard == prediction.heard
     expect run.inputs.map(input => run.network.is_observed(input)) == prediction.is_observed
   }
@@ -30,7 +34,7 @@ fn compare_worlds(seed: u64, share_count: Size) {
 // Orders everything that happens. What a thing sets off extends that thing's path, so it comes
 // before whatever is next.
 data Stamp {
-  cause: List<Int>,          // A timer or a move. It begins with the time in milliseconds.
+  cause: List<Int>,          // A timer or a move. It begins with the time in ticks.
   launches: List<Int> = [],  // Places the start of a share, if one has started since the cause.
   path: List<Int> = [],
 }
@@ -82,7 +86,7 @@ data Model {
 
 data Prediction { heard: List<List<Notification<Int, Problem>>>, is_observed: List<Bool> }
 
-fn predict(world: World) -> Prediction {
+fn predict(world: World, tick: Period) -> Prediction {
   var sent = List.filled(input_count + world.shares.size, History()), now = 0
   var subscriptions = List<(Plan, Stamp)>(), departures = Map<Int, Stamp>()
   for index, move in world.moves {
@@ -104,7 +108,7 @@ fn predict(world: World) -> Prediction {
     heard = List.filled_by(subscriptions.size, subscriber => {
       (plan, started) = subscriptions[subscriber]
       history = model.history_until(plan, started, departures.get(subscriber) else end)
-      history.map(happening => Notification { at: happening.time() * 1ms, event: happening.event })
+      history.map(happening => Notification { at: happening.time() * tick, event: happening.event })
     })
 
     for index, plan in reverse world.shares {

@@ -1,8 +1,8 @@
-// Random networks, and random things to do to them. Times are whole milliseconds, and small, so
-// that many events coincide.
+// Random networks, and random things to do to them. Times are small numbers of ticks, so that many
+// events coincide.
 
 import random { Rng }
-import reactive { Answer, Edge, Input, Notification, Subscriber }
+import reactive { Answer, Edge, Input, Notification, Period, Subscriber }
 
 import ./numbers { NumberEvent, NumberNetwork, Numbers, Problem, Step, steps }
 
@@ -102,6 +102,7 @@ fn random_event(edit rng: Rng, odds: Int) -> NumberEvent {
 
 // A world that's being played on the real network.
 pub data Run {
+  tick: Period,
   network: NumberNetwork = NumberNetwork.new(),
   inputs: List<Input<Int, Problem, Step>> = [],
   sources: List<Numbers> = [],
@@ -110,8 +111,8 @@ pub data Run {
   step_log: List<List<Int>> = [],  // What each step was given.
 }
 
-pub fn Run.new(shares: [Plan]) -> Run {
-  var run = Run {}
+pub fn Run.new(shares: [Plan], tick: Period = 1ms) -> Run {
+  var run = Run { tick }
   for _ in 0..input_count { run.inputs.push(run.network.input()) }
   run.sources = run.inputs.map(input => input.stream())
   for plan in shares { run.sources.push(run.network.share(run.build(plan))) }
@@ -130,7 +131,7 @@ pub fn Run.play(edit self, move: Move) {
       // The input may have ended, and then the call must change nothing.
       @network.push_event(@inputs[index], event, (s, v) => logged(edit @step_log, s, v)) catch _ {}
     }
-    :wait(ms) => @advance_to(@network.now + ms * 1ms)
+    :wait(ticks) => @advance_to(@network.now + ticks * @tick)
   }
 }
 
@@ -151,16 +152,16 @@ fn Run.build(self, plan: Plan) -> Numbers {
   match plan {
     :source(index) => @sources[index]
     :script(script) =>
-      Numbers.script(script.map(((ms, event)) => Notification { at: ms * 1ms, event }))
-    :interval(ms) => Numbers.interval(ms * 1ms, 1)
+      Numbers.script(script.map(((ticks, event)) => Notification { at: ticks * @tick, event }))
+    :interval(ticks) => Numbers.interval(ticks * @tick, 1)
     :map(upstream, step) => @build(upstream).map(step)
     :filter(upstream) => @build(upstream).filter(:is_odd)
     :filter_changes(upstream) => @build(upstream).filter_changes(:differs_by(2))
     :scan(upstream) => @build(upstream).scan(3, :difference)
     :take_first(upstream, count) => @build(upstream).take_first(count)
-    :debounce(upstream, ms) => @build(upstream).debounce(ms * 1ms)
-    :throttle(upstream, ms, edge) => @build(upstream).throttle(ms * 1ms, edge)
-    :delay(upstream, ms) => @build(upstream).delay(ms * 1ms)
+    :debounce(upstream, ticks) => @build(upstream).debounce(ticks * @tick)
+    :throttle(upstream, ticks, edge) => @build(upstream).throttle(ticks * @tick, edge)
+    :delay(upstream, ticks) => @build(upstream).delay(ticks * @tick)
     :merge(upstreams) => Numbers.merge(upstreams.map(upstream => @build(upstream)))
     :combine(upstreams) => Numbers.combine_latest(upstreams.map(upstream => @build(upstream)), :sum)
     :switch(outer, inner) => @build(outer).switch_map(:offset(@build(inner)))
