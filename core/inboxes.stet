@@ -16,6 +16,7 @@ internal type Inboxes<V: Owned + Copy, E: Owned + Copy> {
 }
   claim every subscriber in @open { subscriber.number < @opened_count }
   claim every subscriber, _ in @uncollected { subscriber.number < @opened_count }
+  claim every _, notifications in @uncollected { not notifications.is_empty() }
 
   // An inbox that has closed never opens again, and never gains a notification.
   claim every method {
@@ -78,7 +79,13 @@ internal fn Inboxes.collect(edit self, subscriber: Subscriber) -> List<Notificat
 }
 
 // Returns the subscribers that have something to collect, oldest first.
-internal fn Inboxes.notified(self) -> List<Subscriber> { @uncollected.keys().sorted() }
+internal fn Inboxes.notified(self) -> List<Subscriber> {
+  claim every subscriber: Subscriber {
+    result.has(subscriber) == not @waiting_for(subscriber).is_empty()
+  }
+
+  @uncollected.keys().sorted()
+}
 
 // The claims above are written in terms of these definitions.
 

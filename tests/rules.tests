@@ -89,3 +89,49 @@ test "once everyone has unsubscribed, nothing is left running" (seed: u64) {
     expect not run.inputs.any(input => run.network.is_observed(input))
   }
 }
+
+test "collecting from whoever is notified, now and then, loses and repeats nothing" (seed: u64) {
+  var rng = random.new(seed)
+  for _ in 0..worlds_per_seed {
+    world = random_world(edit rng, share_count: 3)
+    var at_the_end = Run.new(world.shares), on_the_way = Run.new(world.shares)
+    for move in world.moves {
+      at_the_end.play(move)
+      on_the_way.play(move)
+      if rng.below(3) > 0 { continue }
+
+      notified = on_the_way.network.notified()
+      counts = on_the_way.heard.map(heard => heard.size)
+      on_the_way.collect()
+      expect notified.is_sorted()
+      for index, subscriber in on_the_way.subscribers {
+        has_news = on_the_way.heard[index].size > counts[index]
+        expect notified.count(other => other == subscriber) == Int(has_news)
+      }
+    }
+
+    at_the_end.collect()
+    on_the_way.collect()
+    expect on_the_way.heard == at_the_end.heard
+  }
+}
+
+test "a program that sleeps until next_due misses nothing, and wakes on time" (seed: u64) {
+  var rng = random.new(seed)
+  for _ in 0..worlds_per_seed {
+    world = random_world(edit rng, share_count: 3)
+    var run = Run.new(world.shares, tick: 1_001us)
+    for move in world.moves { run.play(move) }
+    for _ in 0..10 {
+      run.collect()
+      step_count = run.step_log.size
+      due = run.network.next_due()
+      run.advance_to(if due is some(time) { time - 1us } else { run.network.now + 1h })
+      expect run.network.notified() == [] and run.step_log.size == step_count
+      expect run.network.next_due() == due
+
+      run.advance_to(due else break)
+      expect run.network.next_due() != due
+    }
+  }
+}
