@@ -86,7 +86,7 @@ The sources are `Stream.of(values)`, `empty()`, `failed(error)`, `silent()`, `ti
 2. A wait ends before an event of the same time reaches it. So with `debounce(30ms)`, two values that are 30ms apart are both sent.
 3. Each event goes all the way downstream before the next is looked at. One that reaches `combine_latest` by two routes arrives twice, and the step sees the state in between.
 4. Otherwise, the operator that started first goes first: earlier subscribers before later ones, and listed streams from left to right. Timers inside shares come after the rest, newest share first.
-5. A stream that starts while a value is being handed out doesn't get that value. A share starts after everything else that its cause sets off, so every route to it hears what it sends at once.
+5. A stream that starts while an input or a share is handing out a value doesn't get that value from it, though it may from another running share that the value has yet to reach. A share starts after everything else that its cause sets off, so every route to it hears what it sends at once.
 
 ## Testing with timelines
 | In a timeline | Means |

@@ -54,3 +54,25 @@ test "combine_latest fails when any stream does" {
   var bench = new_bench()
   bench.check(Numbers.combine_latest([bench.hot("1-2"), bench.hot("3#")], :sum), "4#", steps)
 }
+
+test "combine_latest fails when its step does" {
+  var bench = new_bench()
+  bench.check(
+    Numbers.combine_latest([bench.hot("1-4-1"), bench.hot("3")], :at_most(5)),
+    "4-%",
+    steps,
+  )
+}
+
+test "combine_latest keeps its streams in order, whichever sends first" {
+  var bench = new_bench()
+  streams = [bench.hot("--9"), bench.hot("-2"), bench.hot("5")]
+  bench.check(Numbers.combine_latest(streams, :difference), "--7", steps)
+}
+
+test "start_with passes on the rest of its stream, however that ends" {
+  var bench = new_bench()
+  bench.check(bench.hot("-1|").start_with(0), "01|", steps)
+  bench.check(bench.hot("-1#").start_with(0), "01#", steps)
+  bench.check(Numbers.failed(:broken).start_with(0), "(0#)", steps)
+}

@@ -3,7 +3,7 @@ import runtime
 import sim
 import tasks
 
-import ./numbers { NumberEvent, NumberNetwork, events, steps }
+import ./numbers { NumberEvent, NumberNetwork, Numbers, Step, events, steps }
 
 test "values flow through filter, map and scan" {
   var network = NumberNetwork.new()
@@ -100,4 +100,47 @@ test "streams are equal if they were described in the same way" {
   expect input.stream().map(:plus(1)).delay(1s) == input.stream().map(:plus(1)).delay(1s)
   expect input.stream().map(:plus(1)) != input.stream().map(:plus(2))
   expect input != other and input.stream() != other.stream()
+}
+
+// What each step was given, in order, when a subscriber to this stream came.
+fn given_to_steps(stream: Numbers) -> List<List<Int>> {
+  var network = NumberNetwork.new(), given = List<List<Int>>()
+  _ = network.subscribe(stream, (step, values) => {
+    given.push(values)
+    steps(step, values)
+  })
+
+  given
+}
+
+test "each step is given its values in the order that's promised" {
+  expect given_to_steps(Numbers.of([1, 2]).scan(10, :sum)) == [[10, 1], [11, 2]]
+  expect given_to_steps(Numbers.of([1, 2, 5, 6]).filter_changes(:differs_by(2)))
+    == [[1, 2], [1, 5], [5, 6]]
+
+  streams = [Numbers.of([1]), Numbers.of([2, 3]), Numbers.of([4]), Numbers.of([5, 6])]
+  expect given_to_steps(Numbers.combine_latest(streams, :sum)) == [[1, 3, 4, 5], [1, 3, 4, 6]]
+}
+
+test "earlier subscribers go first, for a push and for a timer" {
+  var network = NumberNetwork.new(), order = List<Step>()
+  input = network.input()
+  for number in 0..3 {
+    _ = network.subscribe(
+      Numbers.merge([input.stream(), Numbers.timer(1s, 0)]).map(:plus(number)),
+      steps,
+    )
+  }
+
+  network.push(input, 0, (step, values) => {
+    order.push(step)
+    steps(step, values)
+  })
+
+  network.advance_to(1s, (step, values) => {
+    order.push(step)
+    steps(step, values)
+  })
+
+  expect order == [:plus(0), :plus(1), :plus(2), :plus(0), :plus(1), :plus(2)]
 }

@@ -38,6 +38,11 @@ test "each throttle edge picks its own values from a window" {
   check_throttle(:both, input, "    1--2---3--5--8--|")
 }
 
+test "a throttle is leading unless you say otherwise" {
+  var bench = new_bench()
+  bench.check(bench.hot("12--3|").throttle(30ms), "1---3|", steps)
+}
+
 test "a lone value is sent once, whatever the edge" {
   check_throttle(:leading, "1----|", "1----|")
   check_throttle(:trailing, "1----|", "---1-|")

@@ -76,6 +76,18 @@ test "simultaneous timers go off for subscribers first, and then in shares, newe
   bench.check(Numbers.merge(joined), "----(3210|)", steps)
 }
 
+test "a share hands a value out in its own turn, to whoever is listening by then" {
+  var bench = new_bench()
+  input = bench.hot("--1-2")
+  shared = bench.share(input)
+  switching = input.take_first(1).switch_map(:pick([shared]))
+
+  // The share hears the 1 after the switch if it started later, and before it if it started sooner.
+  bench.check_all([(switching, "^-1-2"), (shared, "-^1-2")], steps)
+  bench.check_all([(switching, "-^--2"), (shared, "^-1-2")], steps)
+  bench.check(switching, "----2", steps)
+}
+
 test "a share can switch to an older one" {
   var bench = new_bench()
   inner = bench.share(bench.hot("-1-2"))
