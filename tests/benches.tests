@@ -1,5 +1,5 @@
 import reactive/benches { Bench, Mismatch, StillRunning }
-import reactive/timelines { BadTimeline }
+import reactive/timelines { BadTimeline, Notation }
 
 import ./numbers { Numbers, Problem, Step, digits, new_bench, steps }
 
@@ -99,6 +99,31 @@ test "an endless stream has to be unsubscribed from" {
 test "overtime only counts from the last thing that's drawn" {
   bench = Bench<Int, Problem, Step>.new(digits(), overtime: 0)
   bench.check(bench.cold("-1-2-|"), "-1-2-|", steps)
+}
+
+test "overtime counts from the last thing that any case draws" {
+  bench = Bench<Int, Problem, Step>.new(digits(), overtime: 0)
+  cases: List<(Numbers, Str)> = [(bench.cold("-1"), "-1"), (bench.cold("---2"), "---2")]
+  bench.check_all(cases, steps)
+  bench.check_all(cases.reversed(), steps)
+}
+
+test "a check advances the clock just as often as its overtime allows" {
+  bench = Bench<Int, Problem, Step>.new(digits(), overtime: 3)
+  expect bench.check(bench.cold("-222").filter(:is_odd), "", steps) succeeds
+  expect bench.check(bench.cold("-2222").filter(:is_odd), "", steps) fails StillRunning { .. }
+}
+
+test "a ! doesn't hide an ending that came before it, or in its frame" {
+  input = each("1|", "1#", "1-|", "1-#")
+  var bench = new_bench()
+  expect bench.check(bench.hot(input), "1-!", steps) fails Mismatch { .. }
+}
+
+test "a frame can be as short as the clock can count" {
+  var bench = Bench<Int, Problem, Step>.new(Notation.new(1us, [('a', 1), ('b', 2)]))
+  merged = Numbers.merge([bench.hot("---a-a"), bench.hot("b-b-b")])
+  expect bench.check_all([(merged, "b-b(a!)"), (merged, "-^baba")], steps) succeeds
 }
 
 test "a timeline that can't be read fails the test" {

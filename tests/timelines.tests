@@ -27,6 +27,18 @@ test "a symbol can be any character that's free" {
   expect Notation<Int, Int>.new(1s, [('a', 1)], [('a', 2)]) fails BadSymbol { symbol: 'a' }
 }
 
+test "a legend can't take any of the notation's own symbols" {
+  symbol = each('-', '[', ']', '(', ')', '|', '^', '!', ' ', '?')
+  expect Notation<Int, Int>.new(1s, [(symbol, 1)]) fails BadSymbol { .. }
+  expect Notation<Int, Int>.new(1s, [], [(symbol, 1)]) fails BadSymbol { .. }
+}
+
+test "a gap in brackets is the same as that many dashes" {
+  frames = each(0, 1, 9, 10, 101)
+  dashes = "-".repeat(frames)
+  expect digits().read("1[{frames}]2") == digits().read("1{dashes}2")
+}
+
 fn flaw_in(text: Str) -> (Int, Flaw)? {
   _ = digits().read(text) catch BadTimeline(bad) { return (bad.column, bad.flaw) }
   none
