@@ -77,7 +77,14 @@ pub type Engine<V: Owned + Copy, E: Owned + Copy, Tag: Owned + Copy> {
     if node.target is :subscriber(subscriber) { @roots.get(subscriber) == id }
   }
   claim every subscriber, _ in @roots { @inboxes.is_open(subscriber) }
-  claim every work in @work { work is not :start(_, :subscriber(_)) }
+
+  // A share is only fed by its root, so two copies of its upstream never feed it at once.
+  claim every id, node in @nodes {
+    if node.target is :share(index) { @shares.get(index)?.root == id }
+  }
+
+  // A root is started as soon as it's asked for, so none is ever left waiting.
+  claim every work in @work { work is not :start(_, :subscriber(_) | :share(_)) }
 
   // A node knows of everything that feeds it, so a switch can find all that it has to stop.
   claim every id, node in @nodes {
@@ -175,12 +182,14 @@ fn Engine.finish_work(edit self, now: Time, steps: Steps<V, E, Tag>) {
 // A share only starts when there's nothing else to do, and the newest goes first. So all the
 // listeners that one call gives it are in place before it sends anything.
 fn Engine.next_share_to_start(edit self) -> Work<V, E, Tag>? {
-  claim result is not some(:start(_, :subscriber(_)))
+  claim if result is some(:start(_, target)) { @has_room_for(target) }
   claim @revives_nothing(old self)
 
   while @shares_to_start.pop_last() is some(index) {
     share = @shares[index]
-    if not share.listeners.is_empty() { return :start(share.upstream, :share(index)) }
+    if share.root is none and not share.listeners.is_empty() {
+      return :start(share.upstream, :share(index))
+    }
   }
 
   none
@@ -197,7 +206,7 @@ fn broadcast<V: Owned + Copy, E: Owned + Copy, Tag: Owned + Copy>(
 
 // Starts a stream's last operator, and leaves its upstreams as work to do.
 fn Engine.start(edit self, stream: Stream<V, E, Tag>, target: Target, now: Time) {
-  proved require if target is :subscriber(new) { @inboxes.is_open(new) and not @roots.has(new) }
+  proved require @has_room_for(target)
 
   claim @revives_nothing(old self)
 
@@ -267,6 +276,9 @@ fn Engine.stop(edit self, root: NodeId) {
   while doomed.pop() is some(id) {
     invariant not @nodes.has(root) or doomed == [root]
     invariant every other, node in @nodes { identical((old @nodes).get(other), some(node)) }
+    invariant every other, node in @nodes {
+      if node.target is :share(index) { @shares.get(index)?.root == other or doomed.has(other) }
+    }
 
     node = @nodes.swap_remove(id) else continue
     if node.operator is :input(input) { _ = @inputs[input].listeners.remove(id) }
@@ -369,4 +381,13 @@ fn Engine.carry_out(edit self, id: NodeId, take reaction: Reaction<V, E, Tag>) {
 spec fn Engine.revives_nothing(self, before: Engine<V, E, Tag>) -> Bool {
   @next_id >= before.next_id
     and every id, _ in @nodes { before.nodes.has(id) or id >= before.next_id }
+}
+
+// Whether a new node can feed this target without displacing a root.
+spec fn Engine.has_room_for(self, target: Target) -> Bool {
+  match target {
+    :subscriber(subscriber) => @inboxes.is_open(subscriber) and not @roots.has(subscriber)
+    :share(index) => @shares.get(index) is some(share) and share.root is none
+    :node(_, _) => true
+  }
 }
