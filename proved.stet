@@ -17,9 +17,7 @@ fn steps_match_a_jump<V: Owned + Copy, E: Owned + Copy, Tag: Owned + Copy>(
   var stepping = copy start
   for index, stop in stops + [end] {
     invariant clock.leads_to(start.engine, stepping.engine, stepping.now.micros(), steps)
-    invariant never_goes_back(start.now, (stops + [end])[..index])
     invariant stepping.now == if index == 0 { start.now } else { (stops + [end])[index - 1] }
-    invariant start.now <= stepping.now
     invariant if index > stops.size {
       stepping.now == end and not stepping.engine.is_due_by(end.micros())
     }

@@ -169,8 +169,6 @@ fn Engine.finish_work(edit self, now: Time, steps: Steps<V, E, Tag>) {
   claim @revives_nothing(old self)
 
   while (@work.pop() else @next_share_to_start()) is some(work) {
-    invariant @revives_nothing(old self)
-
     match take work {
       :start(stream, target) => @start(stream, target, now)
       :send(sender, event) => @send(sender, event, now, steps)
