@@ -12,6 +12,7 @@
 5. Once I've switched to a new inner stream, I never hear from the old one.
 6. A debounced value only comes after a full quiet period, or at completion, and throttled values never come closer together than the window.
 7. A timeline test passes only if the stream sent just what I drew, at the times that I drew.
+8. Once my subscription has ended and I've collected everything, the network keeps nothing for me.
 
 ## Other rules
 - A wait that would end past the clock's range (about 36,000 years) never ends.

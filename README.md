@@ -114,9 +114,22 @@ test "only a pause in the typing starts a search" {
 A `hot` timeline plays once from time zero, and a `cold` one starts afresh for each subscriber. `check_all` checks several subscribers in one run. Within a frame, timers go off first. Then subscribers come in the order of their cases, hot inputs send in the order that they were made, and subscribers leave. A check goes on until no timer is left, so end an endless stream's timeline with `!`. A mismatch gives the first difference, and draws both timelines.
 
 ## What's proved
-- **Advancing in one jump or in any smaller steps leaves the same network,** with the same notifications and timestamps (proved.stet). This is for a step function that has no effects, and for calls that return. It's checked with Int values, errors and tags, and any table of answers.
-- **A subscriber's inbox closes** on completion, failure or unsubscription, and then never reopens or gains a notification. It hands over what it was given in order, once. That no operator tries to send to a closed inbox is checked on every delivery, and tested.
-- **A throttle releases values at least a window apart.** That they're passed on at those times is only tested.
-- **A bench's comparison passes exactly when the two lists of notifications are equal.** Reading the timelines and playing them are only tested.
+The proofs are for calls that return, and for the value, error and tag types that the package itself uses, such as Int and the demos'.
 
-The rest is only tested. Every operator and the order of simultaneous events are compared, on random networks, with a model that has no timers or queues. Sharing is tested by examples, and by checking on random networks that many subscribers to a share run just the steps that one unshared subscriber does. test/scale.stet runs networks of 200,000 operators or subscribers.
+- **Advancing in one jump or in any smaller steps leaves the same network,** with the same notifications and timestamps, and only a step backward is refused (proved.stet). This is for a step function that has no effects, with any table of answers.
+- **Nothing is sent to a subscriber that has ended.** Its inbox closes on completion, failure or unsubscription, and never reopens. No operator is then left that feeds it, and the network keeps no root operator for it. That the operators further upstream are freed too is only tested.
+- **An inbox hands over what it was given in order, once,** and lists just those who have something to collect. That each notification gets as far as the inbox is only tested.
+- **A share is never fed by two running copies of its upstream.** That it starts and stops at the right times, and hands each event to every subscriber, is only tested.
+- **A switch stops the old inner stream's last operator before it starts the new one,** and a stopped operator never runs again, and has whatever it had left to send dropped. Each outer value asks for a switch, or fails the stream. The proof relies on an operator's upstreams starting in order, which is checked as each one starts. That the engine hands the request on, and that the old stream had no start still waiting, are only tested.
+- **A debounce releases only its newest value, once, after a full quiet period or at completion. A throttle releases values at least a window apart.** That they're given the right waits and times, that they're woken on time, and that what they release is passed on at once, are only tested.
+- **A bench's check passes exactly when every case got just the notifications that were read from its timeline, and no timer is left.** This is for a step function that has no effects. Reading the timelines and playing them are only tested.
+- **A script's check accepts just those** whose times are in order from 0s, with nothing after an ending.
+
+## What's checked as it runs
+Each of these panics: the wrong kind of answer, a negative wait or count, an interval of 0s, a share that switches to one that isn't older, and a throttle that's given an earlier time than before or is closed at the wrong one.
+
+## What's only tested
+- Every operator, sharing and the order of simultaneous events are compared, on random networks, with a model that has no timers or queues (tests/model.tests). Its ticks run from a microsecond to a century.
+- Random networks also check that more subscribers to a share run no more steps, that sleeping until `next_due()` misses nothing (tests/rules.tests), and that after each call the engine holds just what its live subscriptions need (core/engine.tests).
+- The bench is tried on random drawings, where any one slip in any case has to be blamed on that case (tests/drawings.tests).
+- test/scale.stet runs networks of 200,000 operators or subscribers.
