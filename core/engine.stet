@@ -364,6 +364,7 @@ fn Engine.carry_out(edit self, id: NodeId, take reaction: Reaction<V, E, Tag>) {
     }
     :switch_to(inner) => {
       while @nodes[id].upstreams[inner_slot..].last() is some(stale) {
+        decreases @nodes[id].upstreams.size
         invariant @revives_nothing(old self)
 
         @stop(stale)
