@@ -3,7 +3,7 @@
 
 import random
 
-import /tests/numbers { NumberNetwork, Numbers, Problem, Step, steps }
+import /tests/numbers { NumberNetwork, Numbers, Problem, Step, at, steps }
 import /tests/worlds { Run, random_world, worlds_per_seed }
 
 type NumberEngine = Engine<Int, Problem, Step>
@@ -49,6 +49,19 @@ test "a switch doesn't grow with the number of times that it switches" {
   network.push(input, 0, steps)
   at_first = footprint(network.engine)
   for value in 0..100 { network.push(input, value, steps) }
+  expect footprint(network.engine) == at_first
+}
+
+test "a stream that polls or retries by switching to itself doesn't grow with its rounds" {
+  again = Numbers.timer(1s, 0).switch_map(:sum)
+  round = each(again.start_with(1), Numbers.failed(:broken).start_with(1).recover(again))
+  var network = NumberNetwork.new()
+  subscriber = network.subscribe(round, (_, _) => :stream(round))
+  network.advance_to(5s, (_, _) => :stream(round))
+  at_first = footprint(network.engine)
+
+  network.advance_to(100s, (_, _) => :stream(round))
+  expect network.collect(subscriber) == List.filled_by(101, count => at(count * 1s, :next(1)))
   expect footprint(network.engine) == at_first
 }
 
