@@ -1,9 +1,10 @@
 // Looks inside the engine after each call, for leftovers that no subscriber could notice except as
 // memory that keeps growing.
 
-import random
+import random { Rng }
 
-import /tests/numbers { NumberNetwork, Numbers, Problem, Step, at, steps }
+import /reactive { Answer }
+import /tests/numbers { NumberEvent, NumberNetwork, Numbers, Problem, Step, at, steps }
 import /tests/worlds { Run, random_world, worlds_per_seed }
 
 type NumberEngine = Engine<Int, Problem, Step>
@@ -63,6 +64,54 @@ test "a stream that polls or retries by switching to itself doesn't grow with it
   network.advance_to(100s, (_, _) => :stream(round))
   expect network.collect(subscriber) == List.filled_by(101, count => at(count * 1s, :next(1)))
   expect footprint(network.engine) == at_first
+}
+
+// Each round's own work is over within 30ms, so the later rounds need no more than the first did.
+test "no loop keeps anything of the rounds that are over" (seed: u64) {
+  var rng = random.new(seed), network = NumberNetwork.new()
+  round = random_round(edit rng)
+  stream = [round, round.map(:plus(1)), network.share(round)][rng.below(3)]
+  looping = [stream, Numbers.merge([stream, Numbers.silent()])][rng.below(2)]
+  subscriber = network.subscribe(looping, (step, values) => next_round(round, step, values))
+  footprints = List.filled_by(200, ms => {
+    network.advance_to(ms * 1ms, (step, values) => next_round(round, step, values))
+    footprint(network.engine)
+  })
+
+  expect network.is_subscribed(subscriber)
+  expect footprints[100..].max() == footprints[50..100].max()
+}
+
+// A stream that does a few things that soon end, and on the way asks for the next round.
+fn random_round(edit rng: Rng) -> Numbers {
+  var round = Numbers.timer(rng.between(1, 3) * 1ms, 0).switch_map(:sum)
+  for _ in 0..rng.below(5) {
+    round = match rng.below(3) {
+      0 => brief(edit rng, :complete).start_with(0).switch_map(:pick([round]))
+      1 => brief(edit rng, :error(:broken)).recover(round)
+      else => {
+        var streams = List.filled_by(rng.below(3), _ => brief(edit rng, :complete))
+        streams.insert(rng.below(streams.size + 1), round)
+        Numbers.merge(streams)
+      }
+    }
+  }
+
+  round
+}
+
+// Sends up to two values, and ends within 6ms.
+fn brief(edit rng: Rng, ending: NumberEvent) -> Numbers {
+  var time = 0s
+  events = List.filled(rng.below(3), NumberEvent.next(1)) + [ending]
+  Numbers.script(events.map(event => {
+    time += rng.below(3) * 1ms
+    at(time, event)
+  }))
+}
+
+fn next_round(round: Numbers, step: Step, values: [Int]) -> Answer<Int, Problem, Step> {
+  if step is :sum { :stream(round) } else { steps(step, values) }
 }
 
 fn footprint(engine: NumberEngine) -> Int {
