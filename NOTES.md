@@ -13,6 +13,7 @@
 6. A debounced value only comes after a full quiet period, or at completion, and throttled values never come closer together than the window.
 7. A timeline test passes only if the stream sent just what I drew, at the times that I drew.
 8. Once my subscription has ended and I've collected everything, the network keeps nothing for me.
+9. A stream that polls or retries by switching to itself keeps nothing of the rounds that are over, and doesn't slow down.
 
 ## Other rules
 - A wait that would end past the clock's range (about 36,000 years) never ends.

@@ -79,6 +79,7 @@ The sources are `Stream.of(values)`, `empty()`, `failed(error)`, `silent()`, `ti
 - With `:both`, a trailing value opens the next window, so that the spacing holds.
 - A wait of 0s passes everything straight through. A negative wait or count, or an interval of 0s, panics.
 - `merge`, `combine_latest` and `switch_map` complete once every stream that they listen to has completed. `combine_latest` also does if a stream completes with no value.
+- To poll or retry without end, wait and then switch to the same stream again, as in `request.recover(Texts.timer(1s, "").switch_map(:retry))`. A `merge`, `start_with`, `switch_map` or `recover` is dropped once it's only passing one stream on, so finished rounds cost nothing. Any other operator around the next round stays, as does a `recover` that hasn't been used, so put those outside the loop.
 - A shared stream may only switch to shared streams that were made before it, or the call panics. So no stream can feed itself.
 
 ## Simultaneous events
@@ -131,5 +132,6 @@ Each of these panics: the wrong kind of answer, a negative wait or count, an int
 ## What's only tested
 - Every operator, sharing and the order of simultaneous events are compared, on random networks, with a model that has no timers or queues (tests/model.tests). Its ticks run from a microsecond to a century.
 - Random networks also check that more subscribers to a share run no more steps, that sleeping until `next_due()` misses nothing (tests/rules.tests), and that after each call the engine holds just what its live subscriptions need (core/engine.tests).
+- Random loops check that finished rounds are freed (core/engine.tests).
 - The bench is tried on random drawings, where any one slip in any case has to be blamed on that case (tests/drawings.tests).
-- test/scale.stet runs networks of 200,000 operators or subscribers.
+- test/scale.stet runs networks of 200,000 operators, subscribers or rounds.

@@ -92,6 +92,11 @@ pub type Engine<V: Owned + Copy, E: Owned + Copy, Tag: Owned + Copy> {
       downstream < id and if @nodes.get(downstream) is some(fed) { fed.upstreams.get(slot) == id }
     }
   }
+
+  // A node's upstreams started after it did.
+  claim every id, node in @nodes {
+    every upstream in node.upstreams { id < upstream }
+  }
   claim every id, _ in @nodes { id < @next_id }
 
 pub fn Engine.new() -> Engine<V, E, Tag> { Engine {} }
@@ -236,6 +241,28 @@ fn Engine.start(edit self, stream: Stream<V, E, Tag>, target: Target, now: Time)
   for slot, upstream in reverse stream.plan.upstreams {
     @work.push(:start(upstream, :node(id, slot)))
   }
+
+  if target is :node(downstream, _) { @bypass_if_relay(downstream) }
+}
+
+// Drops a node that only relays, and puts its last upstream in its place. Otherwise a stream that
+// loops by switching to itself would keep every round, and send each event through them all.
+fn Engine.bypass_if_relay(edit self, id: NodeId) {
+  claim @revives_nothing(old self)
+
+  relay = @nodes[id]
+  if not relay.operator.only_relays() { return }
+
+  // If that upstream has yet to start, this is called again when it does.
+  heir = relay.upstreams.first_where(upstream => @nodes.has(upstream)) else return
+  target = relay.target
+  _ = @nodes.swap_remove(id)
+  @nodes[heir].target = target
+  match target {
+    :subscriber(subscriber) => @roots[subscriber] = heir
+    :share(share) => @shares[share].root = heir
+    :node(downstream, slot) => @nodes[downstream].upstreams[slot] = heir
+  }
 }
 
 fn Engine.rank_of(self, target: Target) -> Rank {
@@ -356,7 +383,7 @@ fn Engine.carry_out(edit self, id: NodeId, take reaction: Reaction<V, E, Tag>) {
   claim @revives_nothing(old self)
 
   match take reaction {
-    :nothing => {}
+    :nothing => @bypass_if_relay(id)
     :send(event) => @work.push(:send(id, event))
     :send_and_complete(value) => {
       @work.push(:send(id, :complete))

@@ -28,7 +28,7 @@ internal type Operator<V: Owned + Copy, E: Owned + Copy, Tag: Owned + Copy> =
   | merge(Size)  // How many upstreams haven't completed.
   | combine(Combine<V, Tag>)
   | switch(Switch<Tag>)
-  | recover(Stream<V, E, Tag>)
+  | recover(Stream<V, E, Tag>?)  // The fallback, until it's used.
 
 internal data Interval<V: Owned + Copy> { period: Period, value: V, due: Time = 0 }
 
@@ -64,6 +64,16 @@ internal fn Operator.due(self) -> Time? {
     :throttle(throttle) => throttle.due()
     :delay(delay) => delay.due()
     else => none
+  }
+}
+
+// Whether it has just one upstream left, and will only ever pass on what that sends.
+internal fn Operator.only_relays(self) -> Bool {
+  match self {
+    :merge(running_count) => running_count == 1
+    :switch(switch) => not switch.is_outer_running
+    :recover(fallback) => fallback is none
+    else => false
   }
 }
 
@@ -110,6 +120,11 @@ internal fn Operator.on_event(
     result is :switch_to(_) | :send(:error(_))
   }
 
+  // An operator that only relays changes no event, so the engine can go around it.
+  claim if (old self).only_relays() and (slot == inner_slot or old self is not :switch(_)) {
+    result is :send(sent) and identical(sent, old event)
+  }
+
   // Each value starts a debounce's quiet period again, and only completion cuts that short.
   claim if old self is :debounce(before) {
     self is :debounce(after) and match old event {
@@ -130,7 +145,7 @@ internal fn Operator.on_event(
   match take event {
     :next(value) => @on_value(slot, value, now, steps)
     :complete => @on_complete(slot)
-    :error(error) => @on_error(slot, error)
+    :error(error) => @on_error(error)
   }
 }
 
@@ -208,8 +223,11 @@ fn Operator.on_complete(edit self, slot: Size) -> Reaction<V, E, Tag> {
   }
 }
 
-fn Operator.on_error(self, slot: Size, take error: E) -> Reaction<V, E, Tag> {
-  if self is :recover(fallback) and slot != inner_slot { return :switch_to(fallback) }
+fn Operator.on_error(edit self, take error: E) -> Reaction<V, E, Tag> {
+  if edit self is :recover(unused) and unused.take() is some(fallback) {
+    return :switch_to(fallback)
+  }
+
   :send(:error(error))
 }
 

@@ -4,7 +4,7 @@ import reactive { Answer, Event, Network, Stream }
 
 const size = 200_000
 
-type Step = add_one | first | later | poll
+type Step = add_one | first | later | poll | report | retry
 type Numbers = Stream<Int, Text, Step>
 type NumberNetwork = Network<Int, Text, Step>
 
@@ -14,11 +14,18 @@ fn steps(step: Step, values: [Int]) -> Answer<Int, Text, Step> {
     :first => :value(values[0])
     :later => :stream(Numbers.timer(2ms, values[0]))
     :poll => :stream(if values[0] == size { Numbers.of(values) } else { polling(values[0] + 1) })
+    :report => :stream(reporting(values[0] + 1).start_with(values[0]))
+    :retry => :stream(retrying())
   }
 }
 
-// Each round nests inside the one before.
+// In these loops, each round starts inside the one before.
 fn polling(round: Int) -> Numbers { Numbers.timer(1ms, round).switch_map(:poll) }
+fn reporting(round: Int) -> Numbers { Numbers.timer(1ms, round).switch_map(:report) }
+
+fn retrying() -> Numbers {
+  Numbers.failed("dropped").start_with(1).recover(Numbers.timer(1ms, 0).switch_map(:retry))
+}
 
 // Pushes the numbers below `count`, 10ms apart, and returns what one subscriber hears.
 fn heard(count: Int, build: fn(Numbers) -> Numbers) -> List<Event<Int, Text>> {
@@ -59,6 +66,12 @@ fn long_backlog() -> Bool { heard(size, input => input.delay(1h)).size == size +
 
 fn deep_nesting() -> Bool { heard(0, _ => polling(1)) == [:next(size), :complete] }
 
+fn long_poll() -> Bool {
+  heard(0, _ => reporting(1).take_first(size))[size - 1] == :next(size)
+}
+
+fn long_retry() -> Bool { heard(0, _ => retrying().take_first(size)).size == size + 1 }
+
 fn large_audience() -> Bool {
   var network = NumberNetwork.new()
   input = network.input()
@@ -83,5 +96,7 @@ fn main() {
   time("{size} streams combined", wide_combination)
   time("{size} values delayed together", long_backlog)
   time("{size} nested switches", deep_nesting)
+  time("{size} polls that each send a value", long_poll)
+  time("{size} retries that each send a value", long_retry)
   time("{size} subscribers to one share", large_audience)
 }
