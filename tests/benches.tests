@@ -96,6 +96,13 @@ test "an endless stream has to be unsubscribed from" {
   expect bench.check(ticks.filter(:is_odd), "", steps) fails StillRunning { overtime: 50 }
 }
 
+test "a sketch that's cut short doesn't draw the frames after the cut as empty" {
+  expect new_bench().check(Numbers.interval(10ms, 2), "[20]!", steps) fails Mismatch {
+    actual: "-2222222222…",
+    ..,
+  }
+}
+
 test "overtime only counts from the last thing that's drawn" {
   bench = Bench<Int, Problem, Step>.new(digits(), overtime: 0)
   bench.check(bench.cold("-1-2-|"), "-1-2-|", steps)
