@@ -37,6 +37,33 @@ test "a check passes if every case is drawn right, and names any case that isn't
   }
 }
 
+test "a mismatch draws what was really sent, as far as its sketch goes" (seed: u64) {
+  var rng = random.new(seed), bench = new_bench()
+  inputs = List.filled_by(1 + rng.below(8), _ => random_frames(edit rng))
+  hots = inputs.map(frames => bench.hot(drawn(frames)))
+  case = random_case(edit rng, inputs.size)
+  stream = Numbers.merge(case.inputs.map(input => hots[input]))
+  heard = case.heard(inputs)
+  truth = drawn(heard, case.comes, case.leaves)
+
+  var partial = copy heard
+  for edit digits in partial[rng.below(frame_count)..] { digits.clear() }
+  bench.check(stream, drawn(partial, case.comes, case.leaves), steps) catch Mismatch(wrong) {
+    if wrong.actual.strip_suffix("…") is some(start) {
+      expect begins_with(truth, start)
+    } else {
+      expect wrong.actual.pad_end(truth.size, '-') == truth
+    }
+  }
+}
+
+// The start may have just the first of its last frame's symbols, or the first few.
+fn begins_with(drawing: Str, start: Str) -> Bool {
+  last = start.size - 1
+  drawing.starts_with(start.trim_suffix(")"))
+    or drawing.starts_with("{start[..last]}({start[last..]}")
+}
+
 // Within a frame, a subscriber comes, the inputs send oldest first, and then the subscriber leaves.
 fn Case.heard(self, inputs: [Frames]) -> Frames {
   List.filled_by(frame_count, frame => {
