@@ -20,4 +20,4 @@
 - A network keeps each input and share that it has made for as long as it lives. For replies to many requests, use one input, and filter it by a tag that holds the request's id.
 - An input, a subscriber or a shared stream isn't checked against the network that it's used with. In another network it means whatever has the same number there, or panics.
 - A step that switches to a stream which at once runs that step again, without end, never returns.
-- A mismatch draws an event that falls between frames in the frame that it's inside, and one that isn't in the legend as `?`. Its first line gives the exact time and value.
+- A mismatch draws an event that falls between frames in the frame that it's inside, and one that isn't in the legend as `?`. Its first line gives the exact time and value. Its sketch stops, with `…`, at ten more notifications than were expected.

@@ -186,12 +186,15 @@ fn Bench.compare(self, case: Size, expected: Timeline<V, E>, actual: [Notificati
   var index = 0
   while index < min(wanted.size, actual.size) and wanted[index] == actual[index] { index += 1 }
 
+  // A sketch that's cut short leaves out the !, or the frames before that would look empty.
   drawn = actual.first_items(wanted.size + surplus_to_draw)
-  sketch = @notation.sketch(Timeline { ..expected, notifications: drawn })
+  is_cut = drawn.size < actual.size
+  unsubscribes = if is_cut { none } else { expected.unsubscribes }
+  sketch = @notation.sketch(Timeline { ..expected, notifications: drawn, unsubscribes })
   fail Mismatch {
     case,
     expected: @notation.sketch(expected),
-    actual: if drawn.size < actual.size { "{sketch}…" } else { sketch },
+    actual: if is_cut { "{sketch}…" } else { sketch },
     difference: "expected {describe(wanted, index)}, but got {describe(actual, index)}",
   }
 }
