@@ -98,6 +98,8 @@ pub fn Network.unsubscribe(
   subscriber: Subscriber,
 ) -> ignorable List<Notification<V, E>> {
   claim not @is_subscribed(subscriber)
+  claim identical(result, (old @engine).waiting_for(subscriber))
+  claim @engine.waiting_for(subscriber).is_empty()
 
   @engine.unsubscribe(subscriber)
   @engine.collect(subscriber)
@@ -110,11 +112,20 @@ pub fn Network.is_subscribed(self, subscriber: Subscriber) -> Bool {
 
 // Removes and returns a subscriber's notifications, oldest first. They're kept until you do.
 pub fn Network.collect(edit self, subscriber: Subscriber) -> List<Notification<V, E>> {
+  claim identical(result, (old @engine).waiting_for(subscriber))
+  claim @engine.waiting_for(subscriber).is_empty()
+
   @engine.collect(subscriber)
 }
 
 // Returns the subscribers that have something to collect, in the order that they subscribed.
-pub fn Network.notified(self) -> List<Subscriber> { @engine.notified() }
+pub fn Network.notified(self) -> List<Subscriber> {
+  claim every subscriber: Subscriber {
+    result.has(subscriber) == not @engine.waiting_for(subscriber).is_empty()
+  }
+
+  @engine.notified()
+}
 
 // Moves the clock to `time`. Everything that's due up to and including that time happens on the
 // way, and is stamped with the time that it was due.

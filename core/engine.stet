@@ -99,6 +99,13 @@ pub type Engine<V: Owned + Copy, E: Owned + Copy, Tag: Owned + Copy> {
   }
   claim every id, _ in @nodes { id < @next_id }
 
+  // A subscription that has ended stays ended, so its number is never given to another.
+  claim every method {
+    every subscriber: Subscriber {
+      if (old @inboxes).has_closed(subscriber) { @inboxes.has_closed(subscriber) }
+    }
+  }
+
 pub fn Engine.new() -> Engine<V, E, Tag> { Engine {} }
 
 pub fn Engine.add_input(edit self) -> Input<V, E, Tag> {
@@ -401,6 +408,10 @@ fn Engine.carry_out(edit self, id: NodeId, take reaction: Reaction<V, E, Tag>) {
       @work.push(:start(inner, :node(id, inner_slot)))
     }
   }
+}
+
+pub spec fn Engine.waiting_for(self, subscriber: Subscriber) -> [Notification<V, E>] {
+  @inboxes.waiting_for(subscriber)
 }
 
 // Whether every node that had stopped `before` has stayed stopped.

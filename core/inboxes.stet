@@ -89,11 +89,11 @@ internal fn Inboxes.notified(self) -> List<Subscriber> {
 
 // The claims above are written in terms of these definitions.
 
-spec fn Inboxes.waiting_for(self, subscriber: Subscriber) -> [Notification<V, E>] {
+internal spec fn Inboxes.waiting_for(self, subscriber: Subscriber) -> [Notification<V, E>] {
   if @uncollected.get(subscriber) is some(notifications) { notifications } else { [] }
 }
 
-spec fn Inboxes.has_closed(self, subscriber: Subscriber) -> Bool {
+internal spec fn Inboxes.has_closed(self, subscriber: Subscriber) -> Bool {
   subscriber.number < @opened_count and not @open.has(subscriber)
 }
 
