@@ -53,7 +53,7 @@ All of a network's streams have one value type, so use a variant for several kin
 | `share(stream)` | Gives all its subscribers one running copy of the stream. That stops when it ends or the last one leaves, and the next one starts it afresh. |
 | `is_observed(input)` | Says whether anything listens to an input, so you can cancel the work that feeds it. |
 
-A network is plain data, so `copy network` is a snapshot that can go on by itself.
+A network is plain data, so `copy network` is a snapshot that can go on by itself. Use an input, a subscriber or a shared stream only with the network that made it, or a later copy, since a mix-up isn't detected.
 
 ## Streams
 The sources are `Stream.of(values)`, `empty()`, `failed(error)`, `silent()`, `timer(wait, value)`, `interval(period, value)` and `script(notifications)`.
@@ -79,7 +79,7 @@ The sources are `Stream.of(values)`, `empty()`, `failed(error)`, `silent()`, `ti
 - With `:both`, a trailing value opens the next window, so that the spacing holds.
 - A wait of 0s passes everything straight through. A negative wait or count, or an interval of 0s, panics.
 - `merge`, `combine_latest` and `switch_map` complete once every stream that they listen to has completed. `combine_latest` also does if a stream completes with no value.
-- To poll or retry without end, wait and then switch to the same stream again, as in `request.recover(Texts.timer(1s, "").switch_map(:retry))`. A `merge`, `start_with`, `switch_map` or `recover` is dropped once it's only passing one stream on, so finished rounds cost nothing. Any other operator around the next round stays, as does a `recover` that hasn't been used, so put those outside the loop.
+- To poll or retry without end, wait and then switch to the same stream again, as in `request.recover(Texts.timer(1s, "").switch_map(:retry))`. With no wait, the call may never return. A `merge`, `start_with`, `switch_map` or `recover` is dropped once it's only passing one stream on, so finished rounds cost nothing. Any other operator around the next round stays, as does a `recover` that hasn't been used, so put those outside the loop.
 - A shared stream may only switch to shared streams that were made before it, or the call panics. So no stream can feed itself.
 
 ## Simultaneous events
@@ -117,11 +117,12 @@ A `hot` timeline plays once from time zero, and a `cold` one starts afresh for e
 ## What's proved
 The proofs are for calls that return, and for the value, error and tag types that the package itself uses, such as Int and the demos'.
 
-- **Advancing in one jump or in any smaller steps leaves the same network,** with the same notifications and timestamps, and only a step backward is refused (proved.stet). This is for a step function that has no effects, with any table of answers.
+- **Advancing in one jump or in any smaller steps leaves the same network,** with the same notifications and timestamps, and only a step backward is refused (proved.stet). This is for a step function that has no effects, with any table of answers. Collecting between the steps is only tested.
 - **Nothing is sent to a subscriber that has ended.** Its inbox closes on completion, failure or unsubscription, and never reopens. No operator is then left that feeds it, and the network keeps no root operator for it. That the operators further upstream are freed too is only tested.
-- **An inbox hands over what it was given in order, once,** and lists just those who have something to collect. That each notification gets as far as the inbox is only tested.
+- **`collect` and `unsubscribe` hand over what an inbox was given, in order and once,** and `notified` lists just those who have something to collect. That each notification gets as far as the inbox is only tested.
 - **A share is never fed by two running copies of its upstream.** That it starts and stops at the right times, and hands each event to every subscriber, is only tested.
 - **A switch stops the old inner stream's last operator before it starts the new one,** and a stopped operator never runs again, and has whatever it had left to send dropped. Each outer value asks for a switch, or fails the stream. The proof relies on an operator's upstreams starting in order, which is checked as each one starts. That the engine hands the request on, and that the old stream had no start still waiting, are only tested.
+- **An operator that's dropped for only passing one stream on would have changed no event.** That it has just that stream left, which then takes its place, is only tested.
 - **A debounce releases only its newest value, once, after a full quiet period or at completion. A throttle releases values at least a window apart.** That they're given the right waits and times, that they're woken on time, and that what they release is passed on at once, are only tested.
 - **A bench's check passes exactly when every case got just the notifications that were read from its timeline, and no timer is left.** This is for a step function that has no effects. Reading the timelines and playing them are only tested.
 - **A script's check accepts just those** whose times are in order from 0s, with nothing after an ending.
@@ -133,5 +134,5 @@ Each of these panics: the wrong kind of answer, a negative wait or count, an int
 - Every operator, sharing and the order of simultaneous events are compared, on random networks, with a model that has no timers or queues (tests/model.tests). Its ticks run from a microsecond to a century.
 - Random networks also check that more subscribers to a share run no more steps, that sleeping until `next_due()` misses nothing (tests/rules.tests), and that after each call the engine holds just what its live subscriptions need (core/engine.tests).
 - Random loops check that finished rounds are freed (core/engine.tests).
-- The bench is tried on random drawings, where any one slip in any case has to be blamed on that case (tests/drawings.tests).
+- The bench is tried on random drawings, where any one slip in any case has to be blamed on that case, and a mismatch has to draw what was really sent (tests/drawings.tests).
 - test/scale.stet runs networks of 200,000 operators, subscribers or rounds.
