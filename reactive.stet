@@ -11,6 +11,7 @@ import ./core/engine { Engine }
 import ./core/events
 import ./core/inboxes
 import ./core/pacing
+import ./core/requests
 import ./core/scripts
 import ./core/steps as custom
 import ./core/streams
@@ -22,6 +23,8 @@ pub type Steps<V: Owned + Copy, E: Owned + Copy, Tag: Owned + Copy> = custom.Ste
 pub type Answer<V: Owned + Copy, E: Owned + Copy, Tag: Owned + Copy> = custom.Answer<V, E, Tag>
 pub type Event<V, E> = events.Event<V, E>
 pub type Notification<V, E> = events.Notification<V, E>
+pub type Order<V> = requests.Order<V>
+pub type Action<V> = requests.Action<V>
 pub type Subscriber = inboxes.Subscriber
 pub type BadScript = scripts.BadScript
 pub type Edge = pacing.Edge
@@ -101,7 +104,7 @@ pub fn Network.unsubscribe(
   claim identical(result, (old @engine).waiting_for(subscriber))
   claim @engine.waiting_for(subscriber).is_empty()
 
-  @engine.unsubscribe(subscriber)
+  @engine.unsubscribe(subscriber, @now.micros())
   @engine.collect(subscriber)
 }
 
@@ -125,6 +128,32 @@ pub fn Network.notified(self) -> List<Subscriber> {
   }
 
   @engine.notified()
+}
+
+// Removes and returns the orders to start and cancel requests, oldest first. They're kept until you
+// do, and any call that runs or stops a stream may add some.
+pub fn Network.collect_orders(edit self) -> List<Order<V>> { @engine.collect_orders() }
+
+// Has a request's stream send a value at the current time. Returns false, and changes nothing, if
+// no request with that number is open, as is normal for a late reply.
+pub fn Network.reply(
+  edit self,
+  number: Int,
+  take value: V,
+  steps: Steps<V, E, Tag>,
+) -> ignorable Bool {
+  @reply_event(number, :next(value), steps)
+}
+
+// Like `reply`, but it can also end the request, with `:complete` or `:error(e)`. No cancel
+// follows.
+pub fn Network.reply_event(
+  edit self,
+  number: Int,
+  take event: Event<V, E>,
+  steps: Steps<V, E, Tag>,
+) -> ignorable Bool {
+  @engine.reply(number, event, @now.micros(), steps)
 }
 
 // Moves the clock to `time`. Everything that's due up to and including that time happens on the

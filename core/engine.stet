@@ -1,21 +1,23 @@
 // Runs operators, and carries events between them.
 //
 // Each subscription and each running share is a tree of nodes, whose leaves are scripts, intervals,
-// or listeners to an input or a share. An event is followed all the way downstream before the next
-// one is looked at. What's left to do is kept in a list, and not on the call stack, so a chain of
-// operators can be any length.
+// requests, or listeners to an input or a share. An event is followed all the way downstream before
+// the next one is looked at. What's left to do is kept in a list, and not on the call stack, so a
+// chain of operators can be any length.
 
 import sorted { SortedSet }
 
 import ./events { Event, Notification }
 import ./inboxes { Inboxes, Subscriber }
 import ./operators { Operator, Reaction, inner_slot }
+import ./requests { Order, Requests }
 import ./steps { Steps }
 import ./streams { Input, Stream }
 import ./times { Time }
 
 // Nodes are numbered in the order that they start, and a number is never used again. So work that's
-// left over for a node that has stopped finds nothing, and is dropped.
+// left over for a node that has stopped finds nothing, and is dropped. A request has its node's
+// number.
 type NodeId = Size
 
 // Events only flow from a tree to those of a lower rank, so they can't go round in a circle.
@@ -69,6 +71,7 @@ pub type Engine<V: Owned + Copy, E: Owned + Copy, Tag: Owned + Copy> {
   shares_to_start: SortedSet<Size> = SortedSet.new(),
   roots: Map<Subscriber, NodeId> = Map(),
   inboxes: Inboxes<V, E> = Inboxes.new(),
+  requests: Requests<V> = Requests.new(),
   work: List<Work<V, E, Tag>> = [],  // The last item is done first. It's empty between calls.
 }
   // A subscriber is only fed by its root, and only has one while its inbox is open. So nothing is
@@ -139,6 +142,23 @@ pub fn Engine.feed(
   @finish_work(now, steps)
 }
 
+// Returns whether the request was open.
+pub fn Engine.reply(
+  edit self,
+  number: Int,
+  take event: Event<V, E>,
+  now: Time,
+  steps: Steps<V, E, Tag>,
+) -> Bool {
+  if not @requests.is_open(number) { return false }
+  if event.is_ending() { @requests.end(number) }
+  @work.push(:send(number, event))
+  @finish_work(now, steps)
+  true
+}
+
+pub fn Engine.collect_orders(edit self) -> List<Order<V>> { @requests.collect() }
+
 pub fn Engine.subscribe(
   edit self,
   stream: Stream<V, E, Tag>,
@@ -151,10 +171,11 @@ pub fn Engine.subscribe(
   subscriber
 }
 
-pub fn Engine.unsubscribe(edit self, subscriber: Subscriber) {
+pub fn Engine.unsubscribe(edit self, subscriber: Subscriber, now: Time) {
   if @roots.get(subscriber) is some(root) { @stop(root) }
   _ = @roots.swap_remove(subscriber)
   @inboxes.close(subscriber)
+  @requests.order_cancels(now)
 }
 
 pub fn Engine.is_subscribed(self, subscriber: Subscriber) -> Bool { @inboxes.is_open(subscriber) }
@@ -187,6 +208,8 @@ fn Engine.finish_work(edit self, now: Time, steps: Steps<V, E, Tag>) {
       :wake(id) => @wake(id, now)
     }
   }
+
+  @requests.order_cancels(now)
 }
 
 // A share only starts when there's nothing else to do, and the newest goes first. So all the
@@ -245,6 +268,7 @@ fn Engine.start(edit self, stream: Stream<V, E, Tag>, target: Target, now: Time)
   @nodes[id] = Node { operator, target, rank }
   if stream.plan.operator is :input(input) { @listen_to_input(id, input) }
   if stream.plan.operator is :shared(share) { @listen_to_share(id, rank, share) }
+  if stream.plan.operator is :request(value) { @requests.start(id, value, now) }
   for slot, upstream in reverse stream.plan.upstreams {
     @work.push(:start(upstream, :node(id, slot)))
   }
@@ -314,6 +338,7 @@ fn Engine.stop(edit self, root: NodeId) {
 
     node = @nodes.swap_remove(id) else continue
     if node.operator is :input(input) { _ = @inputs[input].listeners.remove(id) }
+    if node.operator is :request(_) { @requests.stop(id) }
     if node.operator is :shared(index) {
       edit share = @shares[index]
       _ = share.listeners.remove(id)

@@ -15,6 +15,7 @@ internal const inner_slot = 1
 internal type Operator<V: Owned + Copy, E: Owned + Copy, Tag: Owned + Copy> =
   | input(Size)   // The engine sends this one's events, from the input with that index.
   | shared(Size)  // Likewise, from a shared upstream.
+  | request(V)    // Likewise, from the caller's replies.
   | script(Script<V, E>)
   | interval(Interval<V>)
   | map(Tag)
@@ -157,7 +158,8 @@ fn Operator.on_value(
   steps: Steps<V, E, Tag>,
 ) -> Reaction<V, E, Tag> {
   match edit self {
-    :input(_) | :shared(_) | :script(_) | :interval(_) => panic("a source has no upstream")
+    :input(_) | :shared(_) | :request(_) | :script(_) | :interval(_) =>
+      panic("a source has no upstream")
     :delay(_) => panic("on_event handles all of this operator's events")
     :map(tag) => :send(computed(steps(tag, [value])))
     :filter(tag) => filtered(steps(tag, [value]), value)

@@ -79,6 +79,10 @@ pub fn Stream.interval(period: Period, take value: V) -> Stream<V, E, Tag> {
   Stream.from(:interval(Interval { period, value }))
 }
 
+// Opens a request for this value each time that it starts, and sends your replies to it. The
+// network's orders tell you when to start the work, and when to cancel it.
+pub fn Stream.request(take value: V) -> Stream<V, E, Tag> { Stream.from(:request(value)) }
+
 // Replaces each value. The step is given `[value]`, and answers `:value`.
 pub fn Stream.map(self, take tag: Tag) -> Stream<V, E, Tag> { Stream.from(:map(tag), [self]) }
 
