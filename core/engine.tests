@@ -22,6 +22,7 @@ test "the engine keeps just what its live subscriptions need" (seed: u64) {
       expect Set.of(engine.nodes.keys()) == needed_nodes(engine)
       expect nodes_where(engine, node => node.operator.only_relays()) == []
       check_listeners(engine)
+      check_requests(engine)
       check_alarms(engine, run.network.now.micros())
     }
   }
@@ -149,6 +150,15 @@ fn check_listeners(engine: NumberEngine) {
     copies = nodes_where(engine, node => node.target == :share(index))
     expect copies.size == min(share.listeners.size(), 1) and copies.first() == share.root
   }
+}
+
+// A request is open just while its node runs, and only its uncollected orders outlast that.
+fn check_requests(engine: NumberEngine) {
+  var collected = copy engine.requests, fresh = Requests<Int>.new()
+  for id in nodes_where(engine, node => node.operator is :request(_)) { fresh.start(id, 0, 0) }
+  _ = collected.collect()
+  _ = fresh.collect()
+  expect collected == fresh
 }
 
 fn nodes_where(

@@ -2,7 +2,7 @@
 // history from its upstreams' whole histories, by the rules in README.md.
 
 import random
-import reactive { Edge, Notification, Period }
+import reactive { Edge, Notification, Order, Period }
 
 import ./numbers { NumberEvent, Problem, Step, steps }
 import ./worlds { Plan, Run, World, input_count, random_world, worlds_per_seed }
@@ -28,6 +28,12 @@ fn compare_worlds(seed: u64, share_count: Size) {
     prediction = predict(world, tick)
     expect run.heard == prediction.heard
     expect run.inputs.map(input => run.network.is_observed(input)) == prediction.is_observed
+    expect run.replies.map(reply => reply.was_open) == prediction.were_open
+
+    // The model numbers its requests from 0.
+    numbers = run.started()
+    expect run.orders.map(o => Order { ..o, number: numbers.find(o.number) else -1 })
+      == prediction.orders
   }
 }
 
@@ -74,37 +80,51 @@ fn Happening.with_first(self, event: NumberEvent) -> Happening {
   Happening { stamp: @stamp.then([0]), event }
 }
 
-// A stretch of time for which something listens to an input or a share.
-data Listening { source: Int, started: Stamp, stopped: Stamp }
+// A stretch of time for which something listens to an input, a share or a request's replies.
+data Listening { source: Source, started: Stamp, stopped: Stamp }
+
+type Source = numbered(Int) | request(Int)  // A request is given with its value.
+
+// It names its request by when that started, or is for none.
+data Reply { request: Stamp?, happening: Happening }
 
 data Model {
   sent: List<History>,  // By each input, and then by each share.
+  replies: List<Reply>,
   end: Stamp,
   tier: Int = 0,  // Whose operators these are: 0 for a subscriber's, 1 for the newest share's, …
   listenings: List<Listening> = [],
 }
 
-data Prediction { heard: List<List<Notification<Int, Problem>>>, is_observed: List<Bool> }
+data Prediction {
+  heard: List<List<Notification<Int, Problem>>>,
+  is_observed: List<Bool>,
+  orders: List<Order<Int>>,
+  were_open: List<Bool>,  // For each reply.
+}
 
 fn predict(world: World, tick: Period) -> Prediction {
   var sent = List.filled(input_count + world.shares.size, History()), now = 0
   var subscriptions = List<(Plan, Stamp)>(), departures = Map<Int, Stamp>()
+  var reply_moves = List<(Int, Happening)>(), replies = List<Reply>()
   for index, move in world.moves {
     stamp = move_stamp(now, index)
     match move {
       :subscribe(plan) => subscriptions.push((plan, stamp))
       :unsubscribe(subscriber) => _ = departures.get_or_insert(subscriber, stamp)
       :push(input, event) => sent[input].push(Happening { stamp, event })
+      :reply(since, event) => reply_moves.push((since, Happening { stamp, event }))
       :wait(ms) => now += ms
     }
   }
 
   // What a share sends depends on when it has listeners, and that depends on what it has sent. So
   // this guesses that they send nothing, and corrects the guess until it stands. Nothing depends on
-  // its own future, so each guess is right for longer than the last.
+  // its own future, so each guess is right for longer than the last. The same goes for which
+  // request each reply is for.
   end = move_stamp(now, world.moves.size)
   loop {
-    var model = Model { sent, end }
+    var model = Model { sent, replies, end }
     heard = List.filled_by(subscriptions.size, subscriber => {
       (plan, started) = subscriptions[subscriber]
       history = model.history_until(plan, started, departures.get(subscriber) else end)
@@ -116,21 +136,58 @@ fn predict(world: World, tick: Period) -> Prediction {
       model.sent[input_count + index] = model.sent_by_share(input_count + index, plan)
     }
 
-    if model.sent == sent {
+    requests = model.requests()
+    model.replies = reply_moves.map(((since, happening)) => {
+      earlier = requests.filter(request => request.started < happening.stamp)
+      Reply { request: earlier.reversed().get(since)?.started, happening }
+    })
+
+    if model.sent == sent and model.replies == replies {
       is_observed = List.filled_by(input_count, input => {
         model.listenings_to(input).any(listening => listening.stopped == end)
       })
 
-      return Prediction { heard, is_observed }
+      were_open = replies.map(reply => requests.any(request => reply.reaches(request)))
+      return Prediction { heard, is_observed, orders: model.orders(tick), were_open }
     }
 
     sent = model.sent
+    replies = model.replies
   }
 }
 
 // Leaves out those that were called off before they began.
 fn Model.listenings_to(self, source: Int) -> List<Listening> {
-  @listenings.filter(l => l.source == source and l.started < l.stopped).sorted_by(l => l.started)
+  @listenings_where(other => other == :numbered(source))
+}
+
+fn Model.requests(self) -> List<Listening> { @listenings_where(source => source is :request(_)) }
+
+fn Model.listenings_where(self, is_wanted: fn(Source) -> Bool) -> List<Listening> {
+  @listenings.filter(l => is_wanted(l.source) and l.started < l.stopped).sorted_by(l => l.started)
+}
+
+fn Reply.reaches(self, request: Listening) -> Bool {
+  @request == request.started and @happening.stamp <= request.stopped
+}
+
+// A request is cancelled if it stops without having been ended. The cancels of one cause come
+// oldest first, unless there's a start between them.
+fn Model.orders(self, tick: Period) -> List<Order<Int>> {
+  var orders = List<(Stamp, Order<Int>)>()
+  for number, request in @requests() {
+    :request(value) = request.source else continue
+    Listening { started, stopped, .. } = request
+    orders.push((started, Order { at: started.time() * tick, number, action: :start(value) }))
+    was_ended = @replies.any(r => r.reaches(request) and r.happening.event.is_ending())
+    if stopped < @end and not was_ended {
+      orders.push((stopped, Order { at: stopped.time() * tick, number, action: :cancel }))
+    }
+  }
+
+  orders.sort_by(((stamp, _)) => copy stamp)
+  groups = orders.chunks_by(((stamp, order)) => (copy stamp.cause, order.action is :cancel))
+  groups.map(group => group.map(entry => entry.1).sorted_by(order => order.number)).join([])
 }
 
 // A share runs from when it gains a listener until it ends or has none, and then starts afresh.
@@ -173,6 +230,10 @@ fn Model.history(edit self, plan: Plan, started: Stamp) -> History {
   listening_count = @listenings.size
   history = until_ending(match plan {
     :source(source) => @listen(source, started)
+    :request(value) => {
+      @listenings.push(Listening { source: :request(value), started, stopped: @end })
+      @replies.filter(reply => reply.request == started).map(reply => reply.happening)
+    }
     :script(script) => played(script, started, turn)
     :interval(period) => {
       tick_count = max(@end.time() - started.time(), 0) / period
@@ -221,7 +282,7 @@ fn ending_of(history: History) -> Happening? { history.first_where(h => h.event.
 
 // Listeners hear an event oldest first. A late one is told how an input ended, but not a share.
 fn Model.listen(edit self, source: Int, started: Stamp) -> History {
-  @listenings.push(Listening { source, started, stopped: @end })
+  @listenings.push(Listening { source: :numbered(source), started, stopped: @end })
   if source < input_count and ending_of(@sent[source]) is some(ending) and ending.stamp < started {
     return [Happening { stamp: started.then([0]), event: ending.event }]
   }

@@ -20,6 +20,7 @@ test "one jump of the clock does just what small steps do" (seed: u64) {
       jumping.collect()
       stepping.collect()
       expect jumping.heard == stepping.heard and jumping.step_log == stepping.step_log
+      expect jumping.orders == stepping.orders
       expect jumping.network.next_due() == stepping.network.next_due()
     }
   }
@@ -62,7 +63,7 @@ test "more subscribers to a share run no more steps, and each hears the rest of 
     crowd.play(:subscribe(:source(input_count)))
     for move in world.moves {
       alone.collect()
-      if move is :push(_, _) | :wait(_) {
+      if move is :push(_, _) | :reply(_, _) | :wait(_) {
         alone.play(move)
         crowd.play(move)
       } else if alone.network.is_subscribed(alone.subscribers[0]) {
@@ -73,7 +74,7 @@ test "more subscribers to a share run no more steps, and each hears the rest of 
 
     alone.collect()
     crowd.collect()
-    expect crowd.step_log == alone.step_log
+    expect crowd.step_log == alone.step_log and crowd.started().size == alone.started().size
     expect crowd.heard == missed_counts.map(missed => copy alone.heard[0][missed..])
   }
 }
@@ -87,6 +88,24 @@ test "once everyone has unsubscribed, nothing is left running" (seed: u64) {
     for index in 0..run.subscribers.size { run.play(:unsubscribe(index)) }
     expect run.network.next_due() is none and run.network.notified() == []
     expect not run.inputs.any(input => run.network.is_observed(input))
+  }
+}
+
+test "each request gets one start, and then either its ending or one cancel" (seed: u64) {
+  var rng = random.new(seed)
+  for _ in 0..worlds_per_seed {
+    world = random_world(edit rng, share_count: 3)
+    var run = Run.new(world.shares)
+    for move in world.moves { run.play(move) }
+    for index in 0..run.subscribers.size { run.play(:unsubscribe(index)) }
+    run.collect()
+
+    expect run.orders.map(order => order.at).is_sorted()
+    for number, orders in run.orders.group_by(order => order.number) {
+      endings = run.replies.count(r => r.number == number and r.was_open and r.event.is_ending())
+      expect orders[0].action is :start(_) and orders[1..].all(order => order.action is :cancel)
+      expect orders[1..].size + endings == 1
+    }
   }
 }
 
@@ -112,7 +131,7 @@ test "collecting from whoever is notified, now and then, loses and repeats nothi
 
     at_the_end.collect()
     on_the_way.collect()
-    expect on_the_way.heard == at_the_end.heard
+    expect on_the_way.heard == at_the_end.heard and on_the_way.orders == at_the_end.orders
   }
 }
 
@@ -128,7 +147,7 @@ test "a program that sleeps until next_due misses nothing, and wakes on time" (s
       due = run.network.next_due()
       run.advance_to(if due is some(time) { time - 1us } else { run.network.now + 1h })
       expect run.network.notified() == [] and run.step_log.size == step_count
-      expect run.network.next_due() == due
+      expect run.network.next_due() == due and run.network.collect_orders() == []
 
       run.advance_to(due else break)
       expect run.network.next_due() != due

@@ -2,7 +2,7 @@
 // events coincide.
 
 import random { Rng }
-import reactive { Answer, Edge, Input, Notification, Period, Subscriber }
+import reactive { Answer, Edge, Input, Notification, Order, Period, Subscriber }
 
 import ./numbers { NumberEvent, NumberNetwork, Numbers, Problem, Step, steps }
 
@@ -15,6 +15,7 @@ pub type Plan =
   | source(Int)  // The inputs come first, and then the shares.
   | script(List<(Int, NumberEvent)>)
   | interval(Int)
+  | request(Int)
   | map(Plan, Step)
   | filter(Plan)
   | filter_changes(Plan)
@@ -29,8 +30,12 @@ pub type Plan =
   | pick(Plan, List<Plan>)  // A switch with no operator between it and its inner stream.
   | recover(Plan, Plan)
 
-// An unsubscribe names a subscriber by how many came before it.
-pub type Move = subscribe(Plan) | unsubscribe(Int) | push(Int, NumberEvent) | wait(Int)
+pub type Move =
+  | subscribe(Plan)
+  | unsubscribe(Int)  // Names a subscriber by how many came before it.
+  | push(Int, NumberEvent)
+  | reply(Int, NumberEvent)  // Names a request, open or not, by how many have started since.
+  | wait(Int)
 
 pub data World { shares: List<Plan>, moves: List<Move> }
 
@@ -46,6 +51,8 @@ pub fn random_world(edit rng: Rng, share_count: Size) -> World {
       3..=12 => :push(rng.below(input_count), random_event(edit rng, 30))
       else => :wait(rng.below(6))
     })
+
+    if rng.below(3) == 0 { moves.push(:reply(rng.below(4), random_event(edit rng, 5))) }
   }
 
   World { shares, moves }
@@ -74,9 +81,10 @@ fn random_plan(edit rng: Rng, depth: Int, source_count: Int) -> Plan {
 }
 
 fn random_source(edit rng: Rng, source_count: Int) -> Plan {
-  match rng.below(6) {
+  match rng.below(8) {
     0..=2 => :source(rng.below(source_count))
     3 => :interval(1 + rng.below(5))
+    4..=5 => :request(rng.below(100))
     else => {
       var script = List<(Int, NumberEvent)>(), time = 0
       for _ in 0..rng.below(8) {
@@ -108,8 +116,12 @@ pub data Run {
   sources: List<Numbers> = [],
   subscribers: List<Subscriber> = [],
   heard: List<List<Notification<Int, Problem>>> = [],
+  orders: List<Order<Int>> = [],
+  replies: List<Reply> = [],
   step_log: List<List<Int>> = [],  // What each step was given.
 }
+
+pub data Reply { number: Int, event: NumberEvent, was_open: Bool }
 
 pub fn Run.new(shares: [Plan], tick: Period = 1ms) -> Run {
   var run = Run { tick }
@@ -131,6 +143,12 @@ pub fn Run.play(edit self, move: Move) {
       // The input may have ended, and then the call must change nothing.
       @network.push_event(@inputs[index], event, (s, v) => logged(edit @step_log, s, v)) catch _ {}
     }
+    :reply(since, event) => {
+      @collect_orders()
+      number = @started().reversed().get(since) else -1
+      was_open = @network.reply_event(number, event, (s, v) => logged(edit @step_log, s, v))
+      @replies.push(Reply { number, event, was_open })
+    }
     :wait(ticks) => @advance_to(@network.now + ticks * @tick)
   }
 }
@@ -141,6 +159,14 @@ pub fn Run.advance_to(edit self, time: Duration) {
 
 pub fn Run.collect(edit self) {
   for index, subscriber in @subscribers { @heard[index].append(@network.collect(subscriber)) }
+  @collect_orders()
+}
+
+pub fn Run.collect_orders(edit self) { @orders.append(@network.collect_orders()) }
+
+// The numbers of the requests whose starts have been collected, oldest first.
+pub fn Run.started(self) -> List<Int> {
+  @orders.filter(order => order.action is :start(_)).map(order => order.number)
 }
 
 fn logged(edit log: List<List<Int>>, step: Step, values: [Int]) -> Answer<Int, Problem, Step> {
@@ -154,6 +180,7 @@ fn Run.build(self, plan: Plan) -> Numbers {
     :script(script) =>
       Numbers.script(script.map(((ticks, event)) => Notification { at: ticks * @tick, event }))
     :interval(ticks) => Numbers.interval(ticks * @tick, 1)
+    :request(value) => Numbers.request(value)
     :map(upstream, step) => @build(upstream).map(step)
     :filter(upstream) => @build(upstream).filter(:is_odd)
     :filter_changes(upstream) => @build(upstream).filter_changes(:differs_by(2))
