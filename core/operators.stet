@@ -26,12 +26,15 @@ internal type Operator<V: Owned + Copy, E: Owned + Copy, Tag: Owned + Copy> =
   | debounce(Debounce<V>)
   | throttle(Throttle<V>)
   | delay(Delay<V, E>)
+  | timeout(Timeout<E>)
   | merge(Size)  // How many upstreams haven't completed.
   | combine(Combine<V, Tag>)
   | switch(Switch<Tag>)
   | recover(Stream<V, E, Tag>?)  // The fallback, until it's used.
 
 internal data Interval<V: Owned + Copy> { period: Period, value: V, due: Time = 0 }
+
+internal data Timeout<E: Owned + Copy> { wait: Period, error: E, due: Time = 0 }
 
 internal data Combine<V: Owned + Copy, Tag: Owned + Copy> {
   tag: Tag,
@@ -54,6 +57,7 @@ internal type Reaction<V: Owned + Copy, E: Owned + Copy, Tag: Owned + Copy> =
 internal fn Operator.start(edit self, now: Time) {
   if edit self is :script(script) { script.start(now) }
   if edit self is :interval(interval) { interval.due = now + interval.period.micros() }
+  if edit self is :timeout(timeout) { timeout.due = now + timeout.wait.micros() }
 }
 
 // When the operator next wants `on_alarm` to be called.
@@ -64,6 +68,7 @@ internal fn Operator.due(self) -> Time? {
     :debounce(debounce) => debounce.due()
     :throttle(throttle) => throttle.due()
     :delay(delay) => delay.due()
+    :timeout(timeout) => timeout.due
     else => none
   }
 }
@@ -104,6 +109,7 @@ internal fn Operator.on_alarm(edit self, now: Time) -> Reaction<V, E, Tag> {
       if throttle.is_completing { :send_and_complete(value) } else { :send(:next(value)) }
     }
     :delay(delay) => :send(delay.release() else panic("only a held event is due"))
+    :timeout(timeout) => :send(:error(timeout.error))
     else => panic("only an operator that's due gets an alarm")
   }
 }
@@ -183,6 +189,10 @@ fn Operator.on_value(
       :nothing
     }
     :throttle(throttle) => :send(:next(throttle.offer(value, now) else return :nothing))
+    :timeout(timeout) => {
+      timeout.due = now + timeout.wait.micros()
+      :send(:next(value))
+    }
     :merge(_) | :recover(_) => :send(:next(value))
     :combine(combine) => {
       combine.latest.set(slot, value)

@@ -3,7 +3,7 @@
 
 import ./events { Notification }
 import ./latest { Latest }
-import ./operators { Combine, Interval, Operator, Switch }
+import ./operators { Combine, Interval, Operator, Switch, Timeout }
 import ./pacing { Debounce, Delay, Edge, Throttle }
 import ./scripts { BadScript, Script }
 import ./times { Period, Wait }
@@ -122,6 +122,12 @@ pub fn Stream.throttle(self, window: Wait, edge: Edge = :leading) -> Stream<V, E
 // Sends every event later, including a completion or an error.
 pub fn Stream.delay(self, wait: Wait) -> Stream<V, E, Tag> {
   if wait == 0s { self } else { Stream.from(:delay(Delay.new(wait)), [self]) }
+}
+
+// Stops this stream and fails with `error` once `wait` has passed with no value, counted from the
+// start and then from each value. An event that comes just as the wait ends is too late.
+pub fn Stream.timeout(self, wait: Period, take error: E) -> Stream<V, E, Tag> {
+  Stream.from(:timeout(Timeout { wait, error }), [self])
 }
 
 // Sends the values of all the streams, which start in the order that they're listed. It completes

@@ -63,3 +63,8 @@ test "a negative wait or count, or an interval of no time, is refused" {
   expect panic_from(() => { _ = Numbers.interval(zero, 1) }) is not none
   expect panic_from(() => { _ = silent.take_first(count) }) is not none
 }
+
+test "a timeout of no time or less is refused" {
+  wait = each(0s, -1us, -1h)
+  expect panic_from(() => { _ = Numbers.silent().timeout(wait, :broken) }) is not none
+}

@@ -253,6 +253,7 @@ fn Model.history(edit self, plan: Plan, started: Stamp) -> History {
     :debounce(upstream, quiet) => debounced(@history(upstream, first), quiet, turn)
     :throttle(upstream, window, edge) => throttled(@history(upstream, first), window, edge, turn)
     :delay(upstream, wait) => delayed(@history(upstream, first), wait, turn)
+    :timeout(upstream, wait) => timed_out(@history(upstream, first), started.time(), wait, turn)
     :merge(upstreams) => merged(@histories(upstreams, started))
     :combine(upstreams) => combined(@histories(upstreams, started))
     :switch(outer, inner) => @switched(@history(outer, first), value => :map(inner, :plus(value)))
@@ -375,6 +376,15 @@ fn delayed(history: History, wait: Int, turn: Turn) -> History {
     stamp: timer_stamp(history[index].time() + wait, turn).then([index]),
     event: history[index].event,
   })
+}
+
+// It fails in the first gap that's as long as the wait, or else after everything.
+fn timed_out(history: History, started: Int, wait: Int, turn: Turn) -> History {
+  times = [started] + history.map(h => h.time())
+  var count = 0
+  while count < history.size and times[count + 1] - times[count] < wait { count += 1 }
+  history[..count]
+    + [Happening { stamp: timer_stamp(times[count] + wait, turn), event: :error(:too_big) }]
 }
 
 // Keeps only the last completion, and only if every history has one.

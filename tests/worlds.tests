@@ -24,6 +24,7 @@ pub type Plan =
   | debounce(Plan, Int)
   | throttle(Plan, Int, Edge)
   | delay(Plan, Int)
+  | timeout(Plan, Int)
   | merge(List<Plan>)
   | combine(List<Plan>)
   | switch(Plan, Plan)
@@ -63,7 +64,7 @@ fn random_plan(edit rng: Rng, depth: Int, source_count: Int) -> Plan {
   first = random_plan(edit rng, depth - 1, source_count)
   second = random_plan(edit rng, depth - 1, source_count)
   small = 1 + rng.below(4)
-  match rng.below(17) {
+  match rng.below(19) {
     0 => :map(first, if small == 1 { :at_most(7) } else { :plus(small) })
     1 => :filter(first)
     2 => :filter_changes(first)
@@ -76,6 +77,7 @@ fn random_plan(edit rng: Rng, depth: Int, source_count: Int) -> Plan {
     11 => :combine([first, second, random_source(edit rng, source_count)][..rng.below(4)])
     12..=13 => :switch(first, second)
     14..=15 => :pick(first, [second, random_source(edit rng, source_count)])
+    16..=17 => :timeout(first, small + rng.below(4))
     else => :recover(first, second)
   }
 }
@@ -189,6 +191,7 @@ fn Run.build(self, plan: Plan) -> Numbers {
     :debounce(upstream, ticks) => @build(upstream).debounce(ticks * @tick)
     :throttle(upstream, ticks, edge) => @build(upstream).throttle(ticks * @tick, edge)
     :delay(upstream, ticks) => @build(upstream).delay(ticks * @tick)
+    :timeout(upstream, ticks) => @build(upstream).timeout(ticks * @tick, :too_big)
     :merge(upstreams) => Numbers.merge(upstreams.map(upstream => @build(upstream)))
     :combine(upstreams) => Numbers.combine_latest(upstreams.map(upstream => @build(upstream)), :sum)
     :switch(outer, inner) => @build(outer).switch_map(:offset(@build(inner)))
