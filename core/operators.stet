@@ -7,7 +7,7 @@ import ./pacing { Debounce, Delay, Throttle }
 import ./scripts { Script }
 import ./steps { Answer, Steps }
 import ./streams { Stream }
-import ./times { Period, Time }
+import ./times { Period, Time, Wait }
 
 // An operator that switches has its own upstream in slot 0, and the stream it switched to in this.
 internal const inner_slot = 1
@@ -31,6 +31,7 @@ internal type Operator<V: Owned + Copy, E: Owned + Copy, Tag: Owned + Copy> =
   | combine(Combine<V, Tag>)
   | switch(Switch<Tag>)
   | recover(Stream<V, E, Tag>?)  // The fallback, until it's used.
+  | retry(Retry<V, E, Tag>)
 
 internal data Interval<V: Owned + Copy> { period: Period, value: V, due: Time = 0 }
 
@@ -46,6 +47,13 @@ internal data Switch<Tag: Owned + Copy> {
   tag: Tag,
   is_outer_running: Bool = true,
   is_inner_running: Bool = false,
+}
+
+internal data Retry<V: Owned + Copy, E: Owned + Copy, Tag: Owned + Copy> {
+  upstream: Stream<V, E, Tag>,
+  waits: Frozen<List<Wait>>,
+  used_count: Size = 0,
+  due: Time? = none,  // When to start the upstream again, while it's waiting to.
 }
 
 internal type Reaction<V: Owned + Copy, E: Owned + Copy, Tag: Owned + Copy> =
@@ -69,6 +77,7 @@ internal fn Operator.due(self) -> Time? {
     :throttle(throttle) => throttle.due()
     :delay(delay) => delay.due()
     :timeout(timeout) => timeout.due
+    :retry(retry) => retry.due
     else => none
   }
 }
@@ -110,6 +119,10 @@ internal fn Operator.on_alarm(edit self, now: Time) -> Reaction<V, E, Tag> {
     }
     :delay(delay) => :send(delay.release() else panic("only a held event is due"))
     :timeout(timeout) => :send(:error(timeout.error))
+    :retry(retry) => {
+      retry.due = none
+      :switch_to(retry.upstream)
+    }
     else => panic("only an operator that's due gets an alarm")
   }
 }
@@ -152,7 +165,7 @@ internal fn Operator.on_event(
   match take event {
     :next(value) => @on_value(slot, value, now, steps)
     :complete => @on_complete(slot)
-    :error(error) => @on_error(error)
+    :error(error) => @on_error(error, now)
   }
 }
 
@@ -193,7 +206,7 @@ fn Operator.on_value(
       timeout.due = now + timeout.wait.micros()
       :send(:next(value))
     }
-    :merge(_) | :recover(_) => :send(:next(value))
+    :merge(_) | :recover(_) | :retry(_) => :send(:next(value))
     :combine(combine) => {
       combine.latest.set(slot, value)
       values = combine.latest.values() else return :nothing
@@ -235,9 +248,16 @@ fn Operator.on_complete(edit self, slot: Size) -> Reaction<V, E, Tag> {
   }
 }
 
-fn Operator.on_error(edit self, take error: E) -> Reaction<V, E, Tag> {
+fn Operator.on_error(edit self, take error: E, now: Time) -> Reaction<V, E, Tag> {
   if edit self is :recover(unused) and unused.take() is some(fallback) {
     return :switch_to(fallback)
+  }
+
+  if edit self is :retry(retry) and retry.waits.get(retry.used_count) is some(wait) {
+    retry.used_count += 1
+    if wait == 0s { return :switch_to(retry.upstream) }
+    retry.due = now + wait.micros()
+    return :nothing
   }
 
   :send(:error(error))

@@ -3,7 +3,7 @@
 
 import ./events { Notification }
 import ./latest { Latest }
-import ./operators { Combine, Interval, Operator, Switch, Timeout }
+import ./operators { Combine, Interval, Operator, Retry, Switch, Timeout }
 import ./pacing { Debounce, Delay, Edge, Throttle }
 import ./scripts { BadScript, Script }
 import ./times { Period, Wait }
@@ -161,4 +161,11 @@ pub fn Stream.switch_map(self, take tag: Tag) -> Stream<V, E, Tag> {
 // doesn't end a `switch_map`.
 pub fn Stream.recover(self, fallback: Stream<V, E, Tag>) -> Stream<V, E, Tag> {
   Stream.from(:recover(fallback), [self])
+}
+
+// At each error, waits the next of `waits` and starts this stream afresh. A value doesn't refill
+// the list, and once it's used up, the error goes through.
+pub fn Stream.retry(self, waits: [Duration]) -> Stream<V, E, Tag> {
+  retry = Retry { upstream: self, waits: Frozen.of(waits.map(wait => Wait(wait))) }
+  Stream.from(:retry(retry), [self])
 }

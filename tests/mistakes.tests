@@ -68,3 +68,8 @@ test "a timeout of no time or less is refused" {
   wait = each(0s, -1us, -1h)
   expect panic_from(() => { _ = Numbers.silent().timeout(wait, :broken) }) is not none
 }
+
+test "a retry refuses a negative wait, even one that it might never use" {
+  waits = [1s, 0s, each(-1us, -1h)]
+  expect panic_from(() => { _ = Numbers.silent().retry(waits) }) is not none
+}

@@ -262,6 +262,7 @@ fn Model.history(edit self, plan: Plan, started: Stamp) -> History {
     :recover(upstream, fallback) => @history(upstream, first).flat_map(h => {
       if h.event is :error(_) { @history(fallback, h.stamp.then([0])) } else { [h] }
     })
+    :retry(upstream, waits) => @retried(upstream, waits, first, turn)
   })
 
   if ending_of(history) is some(ending) { @stop_listenings(listening_count, ending.stamp) }
@@ -427,4 +428,12 @@ fn Model.switched(edit self, outer: History, inner_for: fn(Int) -> Plan) -> Hist
   }
 
   abandoned + merged(lasting)
+}
+
+fn Model.retried(edit self, plan: Plan, waits: [Int], started: Stamp, turn: Turn) -> History {
+  history = @history(plan, started)
+  [wait, ..] = waits else return history
+  if history.last() is not some(last) or last.event is not :error(_) { return history }
+  again = if wait == 0 { last.stamp } else { timer_stamp(last.time() + wait, turn) }
+  history[..history.size - 1] + @retried(plan, waits[1..], again.then([0]), turn)
 }

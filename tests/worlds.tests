@@ -30,6 +30,7 @@ pub type Plan =
   | switch(Plan, Plan)
   | pick(Plan, List<Plan>)  // A switch with no operator between it and its inner stream.
   | recover(Plan, Plan)
+  | retry(Plan, List<Int>)
 
 pub type Move =
   | subscribe(Plan)
@@ -64,7 +65,7 @@ fn random_plan(edit rng: Rng, depth: Int, source_count: Int) -> Plan {
   first = random_plan(edit rng, depth - 1, source_count)
   second = random_plan(edit rng, depth - 1, source_count)
   small = 1 + rng.below(4)
-  match rng.below(19) {
+  match rng.below(21) {
     0 => :map(first, if small == 1 { :at_most(7) } else { :plus(small) })
     1 => :filter(first)
     2 => :filter_changes(first)
@@ -78,6 +79,7 @@ fn random_plan(edit rng: Rng, depth: Int, source_count: Int) -> Plan {
     12..=13 => :switch(first, second)
     14..=15 => :pick(first, [second, random_source(edit rng, source_count)])
     16..=17 => :timeout(first, small + rng.below(4))
+    18..=19 => :retry(first, List.filled_by(rng.below(4), _ => Int(rng.below(3))))
     else => :recover(first, second)
   }
 }
@@ -197,5 +199,6 @@ fn Run.build(self, plan: Plan) -> Numbers {
     :switch(outer, inner) => @build(outer).switch_map(:offset(@build(inner)))
     :pick(outer, inners) => @build(outer).switch_map(:pick(inners.map(inner => @build(inner))))
     :recover(upstream, fallback) => @build(upstream).recover(@build(fallback))
+    :retry(upstream, waits) => @build(upstream).retry(waits.map(ticks => ticks * @tick))
   }
 }
