@@ -11,6 +11,7 @@ import ./core/engine { Engine }
 import ./core/events
 import ./core/inboxes
 import ./core/pacing
+import ./core/queues
 import ./core/requests
 import ./core/scripts
 import ./core/steps as custom
@@ -28,6 +29,7 @@ pub type Action<V> = requests.Action<V>
 pub type Subscriber = inboxes.Subscriber
 pub type BadScript = scripts.BadScript
 pub type Edge = pacing.Edge
+pub type Limit = queues.Limit
 pub type Wait = times.Wait
 pub type Period = times.Period
 
@@ -60,7 +62,7 @@ pub fn Network.input(edit self) -> Input<V, E, Tag> { @engine.add_input() }
 // gains a subscriber, and stops when it ends or loses its last, after which a new subscriber starts
 // it afresh. Use the result only with this network, or a copy of it.
 //
-// If a step inside `upstream` switches to another shared stream, that one must have been made
+// If a step inside `upstream` answers with another shared stream, that one must have been made
 // first, or the call panics. That's what rules out a stream that feeds itself.
 pub fn Network.share(edit self, upstream: Stream<V, E, Tag>) -> Stream<V, E, Tag> {
   @engine.add_share(upstream)

@@ -374,11 +374,22 @@ fn Engine.send(
       broadcast(edit @work, @shares[index].listeners, event)
     }
     :node(id, slot) => {
+      if event.is_ending() and slot >= inner_slot and @nodes[id].operator is :queue(_, _) {
+        @free_slot(id, slot)
+      }
+
       reaction = @nodes[id].operator.on_event(slot, event, now, steps)
       @reset_alarm(id)
       @carry_out(id, reaction)
     }
   }
+}
+
+// Moves a queue's last inner stream into the slot of one that has ended. So it has a slot for each
+// that's running, and keeps nothing of the rest.
+fn Engine.free_slot(edit self, id: NodeId, slot: Size) {
+  _ = @nodes[id].upstreams.swap_remove(slot)
+  if @nodes[id].upstreams.get(slot) is some(moved) { @nodes[moved].target = :node(id, slot) }
 }
 
 // Lets a node send the next thing that it has due, and comes back to it once that has gone through.
@@ -432,6 +443,7 @@ fn Engine.carry_out(edit self, id: NodeId, take reaction: Reaction<V, E, Tag>) {
 
       @work.push(:start(inner, :node(id, inner_slot)))
     }
+    :add(inner) => @work.push(:start(inner, :node(id, @nodes[id].upstreams.size)))
   }
 }
 

@@ -23,6 +23,7 @@ test "the engine keeps just what its live subscriptions need" (seed: u64) {
       expect nodes_where(engine, node => node.operator.only_relays()) == []
       check_listeners(engine)
       check_requests(engine)
+      check_queues(engine)
       check_alarms(engine, run.network.now.micros())
     }
   }
@@ -53,6 +54,20 @@ test "a switch doesn't grow with the number of times that it switches" {
   at_first = footprint(network.engine)
   for value in 0..100 { network.push(input, value, steps) }
   expect footprint(network.engine) == at_first
+}
+
+test "a queue keeps nothing of the requests that are over" {
+  limit = each(1, 3, 100)
+  var network = NumberNetwork.new()
+  input = network.input()
+  _ = network.subscribe(input.stream().queue_map(:pick([Numbers.request(0)]), limit), steps)
+  at_first = footprint(network.engine)
+  for value in 0..100 { network.push(input, value, steps) }
+  for _ in 0..100 {
+    for order in network.collect_orders() { network.reply_event(order.number, :complete, steps) }
+  }
+
+  expect footprint(network.engine) == at_first and network.engine.requests == Requests.new()
 }
 
 test "a stream that polls or retries by switching to itself doesn't grow with its rounds" {
@@ -88,9 +103,11 @@ test "no loop keeps anything of the rounds that are over" (seed: u64) {
 fn random_round(edit rng: Rng) -> Numbers {
   var round = Numbers.timer(rng.between(1, 3) * 1ms, 0).switch_map(:sum)
   for _ in 0..rng.below(5) {
-    round = match rng.below(3) {
+    round = match rng.below(4) {
       0 => brief(edit rng, :complete).start_with(0).switch_map(:pick([round]))
       1 => brief(edit rng, :error(:broken)).recover(round)
+      2 => Numbers.of([0, 1])
+        .queue_map(:pick([brief(edit rng, :complete), round]), rng.between(1, 2))
       else => {
         var streams = List.filled_by(rng.below(3), _ => brief(edit rng, :complete))
         streams.insert(rng.below(streams.size + 1), round)
@@ -159,6 +176,13 @@ fn check_requests(engine: NumberEngine) {
   _ = collected.collect()
   _ = fresh.collect()
   expect collected == fresh
+}
+
+// A queue has a slot for each inner stream that's running, and for no other.
+fn check_queues(engine: NumberEngine) {
+  for id in nodes_where(engine, node => node.operator is :queue(_, _)) {
+    expect engine.nodes[id].upstreams[inner_slot..].all(inner => engine.nodes.has(inner))
+  }
 }
 
 fn nodes_where(

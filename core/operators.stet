@@ -4,12 +4,14 @@
 import ./events { Event }
 import ./latest { Latest }
 import ./pacing { Debounce, Delay, Throttle }
+import ./queues { Queue }
 import ./scripts { Script }
 import ./steps { Answer, Steps }
 import ./streams { Stream }
 import ./times { Period, Time, Wait }
 
 // An operator that switches has its own upstream in slot 0, and the stream it switched to in this.
+// A queue's inner streams fill the slots from this one up.
 internal const inner_slot = 1
 
 internal type Operator<V: Owned + Copy, E: Owned + Copy, Tag: Owned + Copy> =
@@ -30,6 +32,7 @@ internal type Operator<V: Owned + Copy, E: Owned + Copy, Tag: Owned + Copy> =
   | merge(Size)  // How many upstreams haven't completed.
   | combine(Combine<V, Tag>)
   | switch(Switch<Tag>)
+  | queue(Tag, Queue<V>)
   | recover(Stream<V, E, Tag>?)  // The fallback, until it's used.
   | retry(Retry<V, E, Tag>)
 
@@ -61,6 +64,7 @@ internal type Reaction<V: Owned + Copy, E: Owned + Copy, Tag: Owned + Copy> =
   | send(Event<V, E>)
   | send_and_complete(V)
   | switch_to(Stream<V, E, Tag>)  // Stops whatever is in the inner slot, and starts this there.
+  | add(Stream<V, E, Tag>)        // Starts this in a new slot, after the others.
 
 internal fn Operator.start(edit self, now: Time) {
   if edit self is :script(script) { script.start(now) }
@@ -87,6 +91,7 @@ internal fn Operator.only_relays(self) -> Bool {
   match self {
     :merge(running_count) => running_count == 1
     :switch(switch) => not switch.is_outer_running
+    :queue(_, queue) => queue.remaining() == 1
     :recover(fallback) => fallback is none
     else => false
   }
@@ -141,7 +146,8 @@ internal fn Operator.on_event(
   }
 
   // An operator that only relays changes no event, so the engine can go around it.
-  claim if (old self).only_relays() and (slot == inner_slot or old self is not :switch(_)) {
+  claim if (old self).only_relays()
+      and (slot == inner_slot or old self is not :switch(_) | :queue(_, _)) {
     result is :send(sent) and identical(sent, old event)
   }
 
@@ -164,7 +170,7 @@ internal fn Operator.on_event(
 
   match take event {
     :next(value) => @on_value(slot, value, now, steps)
-    :complete => @on_complete(slot)
+    :complete => @on_complete(slot, steps)
     :error(error) => @on_error(error, now)
   }
 }
@@ -217,10 +223,12 @@ fn Operator.on_value(
       switch.is_inner_running = true
       switched(steps(switch.tag, [value]))
     }
+    :queue(_, _) if slot >= inner_slot => :send(:next(value))
+    :queue(tag, queue) => added(steps(tag, [queue.offer(value) else return :nothing]))
   }
 }
 
-fn Operator.on_complete(edit self, slot: Size) -> Reaction<V, E, Tag> {
+fn Operator.on_complete(edit self, slot: Size, steps: Steps<V, E, Tag>) -> Reaction<V, E, Tag> {
   match edit self {
     :debounce(debounce) => :send_and_complete(debounce.release() else return :send(:complete))
     :throttle(throttle) if throttle.is_holding() => {
@@ -243,6 +251,15 @@ fn Operator.on_complete(edit self, slot: Size) -> Reaction<V, E, Tag> {
       }
 
       complete_if(not switch.is_inner_running and not switch.is_outer_running)
+    }
+    :queue(tag, queue) => {
+      if slot < inner_slot {
+        queue.complete_outer()
+      } else if queue.complete_inner() is some(next) {
+        return added(steps(tag, [next]))
+      }
+
+      complete_if(queue.remaining() == 0)
     }
     else => :send(:complete)
   }
@@ -298,6 +315,16 @@ fn switched<V: Owned + Copy, E: Owned + Copy, Tag: Owned + Copy>(
     :stream(inner) => :switch_to(inner)
     :error(error) => :send(:error(error))
     else => panic("a step for switch_map must answer :stream or :error")
+  }
+}
+
+fn added<V: Owned + Copy, E: Owned + Copy, Tag: Owned + Copy>(
+  take answer: Answer<V, E, Tag>,
+) -> Reaction<V, E, Tag> {
+  match take answer {
+    :stream(inner) => :add(inner)
+    :error(error) => :send(:error(error))
+    else => panic("a step for queue_map must answer :stream or :error")
   }
 }
 

@@ -5,6 +5,7 @@ import ./events { Notification }
 import ./latest { Latest }
 import ./operators { Combine, Interval, Operator, Retry, Switch, Timeout }
 import ./pacing { Debounce, Delay, Edge, Throttle }
+import ./queues { Limit, Queue }
 import ./scripts { BadScript, Script }
 import ./times { Period, Wait }
 
@@ -155,6 +156,14 @@ pub fn Stream.combine_latest(streams: [Stream<V, E, Tag>], take tag: Tag) -> Str
 // both this stream and the last inner one have, and fails if either does.
 pub fn Stream.switch_map(self, take tag: Tag) -> Stream<V, E, Tag> {
   Stream.from(:switch(Switch { tag }), [self])
+}
+
+// Turns each value into an inner stream, and abandons none. At most `limit` run at once, and the
+// other values wait in order. The step is given `[value]` when that value's turn comes, and answers
+// `:stream`. It completes when this stream has and nothing runs or waits. Any error fails it, stops
+// the rest and drops what waits.
+pub fn Stream.queue_map(self, take tag: Tag, limit: Limit) -> Stream<V, E, Tag> {
+  Stream.from(:queue(tag, Queue.new(limit)), [self])
 }
 
 // Follows `fallback` if this stream fails. Put it on an inner stream, so that one failed request

@@ -41,6 +41,24 @@ test "a switch refuses any other step's answer" {
     == "a step for switch_map must answer :stream or :error"
 }
 
+test "a queueing map refuses any other step's answer" {
+  stream = Numbers.of([1]).queue_map(:sum, 1)
+  expect panic_from_answer(stream, each(Answer<Int, Problem, Step>.value(1), :keep(true)))
+    == "a step for queue_map must answer :stream or :error"
+}
+
+test "a share's queueing map can't start that share, or a newer one" {
+  is_itself = each(true, false)
+  message = panic_from(() => {
+    var network = NumberNetwork.new()
+    older = network.share(Numbers.of([1]).queue_map(:sum, 2))
+    newer = network.share(Numbers.silent())
+    _ = network.subscribe(older, (_, _) => :stream(if is_itself { older } else { newer }))
+  })
+
+  expect message == "a shared stream can only switch to shared streams that were made before it"
+}
+
 test "a share can't switch to a newer one, even by way of an operator" {
   is_direct = each(true, false)
   message = panic_from(() => {
@@ -72,4 +90,9 @@ test "a timeout of no time or less is refused" {
 test "a retry refuses a negative wait, even one that it might never use" {
   waits = [1s, 0s, each(-1us, -1h)]
   expect panic_from(() => { _ = Numbers.silent().retry(waits) }) is not none
+}
+
+test "a queueing map refuses a limit below 1" {
+  limit = each(0, -1)
+  expect panic_from(() => { _ = Numbers.silent().queue_map(:sum, limit) }) is not none
 }

@@ -259,6 +259,10 @@ fn Model.history(edit self, plan: Plan, started: Stamp) -> History {
     :switch(outer, inner) => @switched(@history(outer, first), value => :map(inner, :plus(value)))
     :pick(outer, inners) =>
       @switched(@history(outer, first), value => inners[value.floor_mod(inners.size)])
+    :queue(outer, limit, inner) =>
+      @queued(@history(outer, first), limit, value => :map(inner, :plus(value)))
+    :queue_pick(outer, limit, inners) =>
+      @queued(@history(outer, first), limit, value => inners[value.floor_mod(inners.size)])
     :recover(upstream, fallback) => @history(upstream, first).flat_map(h => {
       if h.event is :error(_) { @history(fallback, h.stamp.then([0])) } else { [h] }
     })
@@ -428,6 +432,24 @@ fn Model.switched(edit self, outer: History, inner_for: fn(Int) -> Plan) -> Hist
   }
 
   abandoned + merged(lasting)
+}
+
+// A value starts once it has come, and all but `limit - 1` of those before it have completed.
+fn Model.queued(edit self, outer: History, limit: Int, inner_for: fn(Int) -> Plan) -> History {
+  var histories: List<History> = [outer.filter(h => h.event.is_ending())]
+  var completions = List<Stamp>()
+  for index, h in outer {
+    :next(value) = h.event else continue
+    room = if index < limit { h.stamp } else { completions.sorted().get(index - limit) else break }
+    history = @history(inner_for(value), (if room > h.stamp { room } else { h.stamp }).then([0]))
+    if ending_of(history) is some(ending) and ending.event is :complete {
+      completions.push(ending.stamp)
+    }
+
+    histories.push(history)
+  }
+
+  merged(histories)
 }
 
 fn Model.retried(edit self, plan: Plan, waits: [Int], started: Stamp, turn: Turn) -> History {

@@ -29,6 +29,8 @@ pub type Plan =
   | combine(List<Plan>)
   | switch(Plan, Plan)
   | pick(Plan, List<Plan>)  // A switch with no operator between it and its inner stream.
+  | queue(Plan, Int, Plan)
+  | queue_pick(Plan, Int, List<Plan>)
   | recover(Plan, Plan)
   | retry(Plan, List<Int>)
 
@@ -65,7 +67,7 @@ fn random_plan(edit rng: Rng, depth: Int, source_count: Int) -> Plan {
   first = random_plan(edit rng, depth - 1, source_count)
   second = random_plan(edit rng, depth - 1, source_count)
   small = 1 + rng.below(4)
-  match rng.below(21) {
+  match rng.below(25) {
     0 => :map(first, if small == 1 { :at_most(7) } else { :plus(small) })
     1 => :filter(first)
     2 => :filter_changes(first)
@@ -80,6 +82,8 @@ fn random_plan(edit rng: Rng, depth: Int, source_count: Int) -> Plan {
     14..=15 => :pick(first, [second, random_source(edit rng, source_count)])
     16..=17 => :timeout(first, small + rng.below(4))
     18..=19 => :retry(first, List.filled_by(rng.below(4), _ => Int(rng.below(3))))
+    20..=21 => :queue(first, 1 + rng.below(3), second)
+    22..=23 => :queue_pick(first, 1 + rng.below(3), [second, random_source(edit rng, source_count)])
     else => :recover(first, second)
   }
 }
@@ -198,6 +202,9 @@ fn Run.build(self, plan: Plan) -> Numbers {
     :combine(upstreams) => Numbers.combine_latest(upstreams.map(upstream => @build(upstream)), :sum)
     :switch(outer, inner) => @build(outer).switch_map(:offset(@build(inner)))
     :pick(outer, inners) => @build(outer).switch_map(:pick(inners.map(inner => @build(inner))))
+    :queue(outer, limit, inner) => @build(outer).queue_map(:offset(@build(inner)), limit)
+    :queue_pick(outer, limit, inners) =>
+      @build(outer).queue_map(:pick(inners.map(inner => @build(inner))), limit)
     :recover(upstream, fallback) => @build(upstream).recover(@build(fallback))
     :retry(upstream, waits) => @build(upstream).retry(waits.map(ticks => ticks * @tick))
   }
