@@ -6,11 +6,11 @@
 //     bench.check(numbers.filter(:is_odd), "-1---3-|", steps)
 //
 // Within a frame, timers go off first. Then subscribers subscribe, hot inputs send in the order
-// that they were made, and subscribers unsubscribe.
+// that they were made, requests get their replies, oldest first, and subscribers unsubscribe.
 
 pub module
 
-import ./reactive { Event, Input, Network, Notification, Steps, Stream, Subscriber }
+import ./reactive { Event, Input, Network, Notification, Order, Steps, Stream, Subscriber }
 import ./timelines { BadTimeline, Notation, Timeline }
 
 // A report draws at most this many more notifications than were expected.
@@ -25,10 +25,11 @@ pub type Bench<V: Owned + Copy + Equal + Shown, E: Owned + Copy + Equal + Shown,
 
 data Cue<V: Owned + Copy, E: Owned + Copy, Tag: Owned + Copy> { at: Duration, act: Act<V, E, Tag> }
 
-// A number is the position of a subscriber's case.
+// A number is the position of a subscriber's case, or of a request.
 type Act<V: Owned + Copy, E: Owned + Copy, Tag: Owned + Copy> =
   | subscribe(Size)
   | feed(Input<V, E, Tag>, Event<V, E>)
+  | reply(Size, Event<V, E>)
   | unsubscribe(Size)
 
 // A subscriber didn't get what was drawn. `case` is its position in `check_all`'s list, `expected`
@@ -39,6 +40,14 @@ Mismatch is Shown {
   fn text(self) -> Text {
     "case {@case}: {@difference}\n  expected: {@expected}\n  actual:   {@actual}"
   }
+}
+
+// A request was missing, extra or not as listed. `request` is its position in the order that they
+// start, from 0, and `difference` says what was wrong.
+pub data WrongRequest { request: Size, difference: Text }
+
+WrongRequest is Shown {
+  fn text(self) -> Text { "request {@request}: {@difference}" }
 }
 
 // Everything matched so far, but timers were still going off, so more might have been sent.
@@ -81,85 +90,172 @@ pub fn Bench.share(edit self, upstream: Stream<V, E, Tag>) -> Stream<V, E, Tag> 
 
 // Fails unless the stream sends just what's drawn. The subscriber comes at the ^, or else in the
 // first frame, and leaves at the !, if there is one. Each check starts from time zero.
-pub fn Bench.check(self, stream: Stream<V, E, Tag>, expected: Str, steps: Steps<V, E, Tag>)
-    fails BadTimeline | Mismatch | StillRunning {
-  claim succeeds == @goes_as_drawn([(stream, expected)], steps)
+//
+// It also has to make just these `requests`, which are listed in the order that they start, each
+// with its value and a timeline. There ^ is its start, ! is its cancel, and the events are replies
+// for the bench to send.
+pub fn Bench.check(
+  self,
+  stream: Stream<V, E, Tag>,
+  expected: Str,
+  steps: Steps<V, E, Tag>,
+  requests: [(V, Str)] = [],
+) fails BadTimeline | WrongRequest | Mismatch | StillRunning {
+  claim succeeds == @goes_as_drawn([(stream, expected)], steps, requests)
 
-  @check_all([(stream, expected)], steps)
+  @check_all([(stream, expected)], steps, requests)
 }
 
 // Like `check`, with a subscriber for each case, all in one run.
-pub fn Bench.check_all(self, cases: [(Stream<V, E, Tag>, Str)], steps: Steps<V, E, Tag>)
-    fails BadTimeline | Mismatch | StillRunning {
-  claim succeeds == @goes_as_drawn(cases, steps)
+pub fn Bench.check_all(
+  self,
+  cases: [(Stream<V, E, Tag>, Str)],
+  steps: Steps<V, E, Tag>,
+  requests: [(V, Str)] = [],
+) fails BadTimeline | WrongRequest | Mismatch | StillRunning {
+  claim succeeds == @goes_as_drawn(cases, steps, requests)
 
-  expected = @read_all(cases)
-  outcome = @play(cases, expected, steps)
+  expected = read_all(@notation, cases)
+  served = read_all(@notation, requests)
+  outcome = @play(cases, expected, served, steps)
+
+  // A wrong request is reported first, since it may be why a subscriber missed a reply.
+  for index, (value, _) in requests {
+    compare_request(index, value, served[index], outcome.requests.get(index))
+  }
+
+  if outcome.requests.get(requests.size) is some(extra) {
+    fail WrongRequest {
+      request: requests.size,
+      difference: "expected no more requests, but got one for {extra.value} at {extra.started}",
+    }
+  }
+
   for case, timeline in expected { @compare(case, timeline, outcome.received[case]) }
   if outcome.is_still_running { fail StillRunning { overtime: @overtime } }
 }
 
-// Whether every case can be read, its subscriber gets just what's drawn, and no timer is left.
+// Whether every timeline can be read, each subscriber gets just what's drawn, the requests are just
+// those listed, and no timer is left.
 spec fn Bench.goes_as_drawn(
   self,
   cases: [(Stream<V, E, Tag>, Str)],
   steps: Steps<V, E, Tag>,
+  requests: [(V, Str)],
 ) -> Bool {
-  expected = @read_all(cases) catch _ { return false }
-  outcome = @play(cases, expected, steps)
+  expected = read_all(@notation, cases) catch _ { return false }
+  served = read_all(@notation, requests) catch _ { return false }
+  outcome = @play(cases, expected, served, steps)
   not outcome.is_still_running
     and every case in 0..cases.size { outcome.received[case] == expected[case].notifications }
+    and outcome.requests.size == requests.size
+    and every index in 0..requests.size {
+      outcome.requests[index].is_as_drawn(requests[index].0, served[index])
+    }
 }
 
-fn Bench.read_all(self, cases: [(Stream<V, E, Tag>, Str)]) -> List<Timeline<V, E>>
-    fails BadTimeline {
+spec fn Request.is_as_drawn<V: Equal, E>(self, value: V, timeline: Timeline<V, E>) -> Bool {
+  @value == value
+    and @started == (timeline.subscribes else 0s)
+    and @cancelled == timeline.unsubscribes
+}
+
+// Reads the timeline of each case, or of each request.
+fn read_all<V: Owned + Copy + Equal, E: Owned + Copy + Equal, T>(
+  notation: Notation<V, E>,
+  cases: [(T, Str)],
+) -> List<Timeline<V, E>> fails BadTimeline {
   claim if succeeds {
     result.size == cases.size
-      and every case in 0..cases.size { result[case] == @notation.read(cases[case].1) }
+      and every case in 0..cases.size { result[case] == notation.read(cases[case].1) }
   }
 
-  cases.map(case => @notation.read(case.1))
+  cases.map(case => notation.read(case.1))
 }
 
-// What each case's subscriber got, and whether a timer was left.
-data Outcome<V, E> { received: List<List<Notification<V, E>>>, is_still_running: Bool }
+// What each case's subscriber got, the requests that were made, and whether a timer was left.
+data Outcome<V, E> {
+  received: List<List<Notification<V, E>>>,
+  requests: List<Request<V>>,
+  is_still_running: Bool,
+}
+
+data Request<V> { value: V, started: Duration, cancelled: Duration? = none }
+
+// The requests that a check has seen, in the order that they started.
+data Server<V: Owned + Copy> { numbers: List<Int> = [], requests: Map<Int, Request<V>> = Map() }
+
+fn Server.carry_out(edit self, orders: [Order<V>]) {
+  for Order { at, number, action } in orders {
+    match action {
+      :start(value) => {
+        @numbers.push(number)
+        @requests[number] = Request { value, started: at }
+      }
+      :cancel => @requests[number].cancelled = at
+    }
+  }
+}
 
 fn Bench.play(
   self,
   cases: [(Stream<V, E, Tag>, Str)],
   expected: [Timeline<V, E>],
+  served: [Timeline<V, E>],
   steps: Steps<V, E, Tag>,
 ) -> Outcome<V, E> {
   claim result.received.size == cases.size
 
-  var network = copy @network, subscribers = Map<Size, Subscriber>()
+  var network = copy @network, subscribers = Map<Size, Subscriber>(), server = Server<V> {}
   var received = List.filled(cases.size, List<Notification<V, E>>())
-  for cue in @cues_for(expected) {
+  for cue in @cues_for(expected, served) {
     advance(edit network, cue.at, steps)
     match cue.act {
       :subscribe(case) => subscribers[case] = network.subscribe(cases[case].0, steps)
       :feed(input, event) => {
         network.push_event(input, event, steps) catch _ { panic("a timeline only ends once") }
       }
+      :reply(request, event) => {
+        // If it has yet to start, it isn't as drawn, and the check will say so.
+        server.carry_out(network.collect_orders())
+        if server.numbers.get(request) is some(number) { network.reply_event(number, event, steps) }
+      }
       :unsubscribe(case) => received[case] = network.unsubscribe(subscribers[case])
     }
   }
 
-  last_expected = expected.filter_map(timeline => timeline.notifications.last()?.at).max()
+  last_sends = expected.filter_map(timeline => timeline.notifications.last()?.at)
+  last_orders = served.filter_map(timeline => timeline.unsubscribes else timeline.subscribes)
+  last_expected = (last_sends + last_orders).max()
   if last_expected is some(time) and time > network.now { advance(edit network, time, steps) }
   for _ in 0..@overtime { advance(edit network, network.next_due() else break, steps) }
 
   for case in 0..cases.size { received[case].append(network.collect(subscribers[case])) }
-  Outcome { received, is_still_running: network.next_due() is not none }
+  server.carry_out(network.collect_orders())
+  Outcome {
+    received,
+    requests: server.requests.values(),
+    is_still_running: network.next_due() is not none,
+  }
 }
 
-fn Bench.cues_for(self, expected: [Timeline<V, E>]) -> List<Cue<V, E, Tag>> {
+fn Bench.cues_for(
+  self,
+  expected: [Timeline<V, E>],
+  served: [Timeline<V, E>],
+) -> List<Cue<V, E, Tag>> {
   var cues = List<Cue<V, E, Tag>>()
   for case, timeline in expected {
     cues.push(Cue { at: timeline.subscribes else 0s, act: :subscribe(case) })
   }
 
   cues.extend(@feeds)
+  for request, timeline in served {
+    for Notification { at, event } in timeline.notifications {
+      cues.push(Cue { at, act: :reply(request, event) })
+    }
+  }
+
   for case, timeline in expected {
     if timeline.unsubscribes is some(at) { cues.push(Cue { at, act: :unsubscribe(case) }) }
   }
@@ -202,4 +298,35 @@ fn Bench.compare(self, case: Size, expected: Timeline<V, E>, actual: [Notificati
 fn describe<V: Shown, E: Shown>(notifications: [Notification<V, E>], index: Int) -> Text {
   notification = notifications.get(index) else return "nothing more"
   "{notification}"
+}
+
+fn compare_request<V: Equal + Shown, E>(
+  index: Size,
+  value: V,
+  drawn: Timeline<V, E>,
+  actual: read Request<V>?,
+) fails WrongRequest {
+  claim succeeds == (actual is some(request) and request.is_as_drawn(value, drawn))
+
+  starts = drawn.subscribes else 0s
+  request = actual else fail WrongRequest {
+    request: index,
+    difference: "expected a request for {value} at {starts}, but got no more",
+  }
+
+  difference = if request.value != value {
+    "expected a request for {value}, but got one for {request.value}"
+  } else if request.started != starts {
+    "expected a start at {starts}, but got one at {request.started}"
+  } else if request.cancelled != drawn.unsubscribes {
+    "expected {describe_cancel(drawn.unsubscribes)}, but got {describe_cancel(request.cancelled)}"
+  } else {
+    return
+  }
+
+  fail WrongRequest { request: index, difference }
+}
+
+fn describe_cancel(time: Duration?) -> Text {
+  if time is some(at) { "a cancel at {at}" } else { "no cancel" }
 }

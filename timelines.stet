@@ -4,7 +4,7 @@
 //     [90]   that many empty frames
 //     a      a value or an error, by its symbol in the legend
 //     |      completion
-//     ^ !    a subscriber subscribes, or unsubscribes
+//     ^ !    a subscriber subscribes or unsubscribes, or a request starts or is cancelled
 //     (ab|)  several of those, in that order, in one frame
 //
 // Each takes one frame, apart from [90]. Spaces take no time, so use them to line timelines up.
