@@ -1,16 +1,18 @@
 // Runs networks that are long, wide and busy, checks what they send, and prints how long each took.
 
+import random
 import reactive { Answer, Event, Network, Stream }
 
 const size = 200_000
 
-type Step = add_one | first | later | poll | report | retry
+type Step = add_one | ask | first | later | poll | report | retry
 type Numbers = Stream<Int, Text, Step>
 type NumberNetwork = Network<Int, Text, Step>
 
 fn steps(step: Step, values: [Int]) -> Answer<Int, Text, Step> {
   match step {
     :add_one => :value(values[0] + 1)
+    :ask => :stream(Numbers.request(values[0]))
     :first => :value(values[0])
     :later => :stream(Numbers.timer(2ms, values[0]))
     :poll => :stream(if values[0] == size { Numbers.of(values) } else { polling(values[0] + 1) })
@@ -82,12 +84,56 @@ fn large_audience() -> Bool {
   subscribers.all(subscriber => network.unsubscribe(subscriber).size == 1)
 }
 
+fn queued_requests(limit: Int) -> Numbers {
+  Numbers.of(List.filled_by(size, value => Int(value))).queue_map(:ask, limit)
+}
+
+// Completes whichever requests are open, in a shuffled order, until no more start.
+fn completes_each(stream: Numbers) -> Bool {
+  var network = NumberNetwork.new(), rng = random.new(1), started_count = 0
+  subscriber = network.subscribe(stream, steps)
+  loop {
+    var orders = network.collect_orders()
+    if orders.is_empty() { break }
+    for order in orders {
+      if order.action != :start(started_count) { return false }
+      started_count += 1
+    }
+
+    rng.shuffle(edit orders)
+    if not orders.all(order => network.reply_event(order.number, :complete, steps)) { return false }
+  }
+
+  started_count == size and network.collect(subscriber).map(heard => heard.event) == [:complete]
+}
+
+fn mass_cancel() -> Bool {
+  var network = NumberNetwork.new()
+  subscriber = network.subscribe(queued_requests(size), steps)
+  starts = network.collect_orders()
+  network.unsubscribe(subscriber)
+  cancels = network.collect_orders().filter(order => order.action is :cancel)
+  cancels.size == size and cancels.map(order => order.number) == starts.map(order => order.number)
+}
+
+fn many_timeouts() -> Bool {
+  var network = NumberNetwork.new()
+  waits = List.filled_by(size, index => index % 2 * 1ms)
+  subscriber = network.subscribe(Numbers.request(0).timeout(1ms, "slow").retry(waits), steps)
+  network.advance_to(24h, steps)
+  network.collect_orders().size == 2 * (size + 1)
+    and network.collect(subscriber).map(heard => heard.event) == [:error("slow")]
+}
+
+data TooSlow { name: Text }
 data WrongOutput { name: Text }
 
 fn time<E>(name: Str, is_right: fn() -> Bool fails E) {
   started = Clock.monotonic()
   if not is_right() { fail WrongOutput { name } }
-  Console.print("{name}: {(Clock.monotonic() - started).ms()} ms")
+  taken = Clock.monotonic() - started
+  Console.print("{name}: {taken.ms()} ms")
+  if taken >= 10s { fail TooSlow { name } }
 }
 
 fn main() {
@@ -99,4 +145,12 @@ fn main() {
   time("{size} polls that each send a value", long_poll)
   time("{size} retries that each send a value", long_retry)
   time("{size} subscribers to one share", large_audience)
+  time("{size} requests open at once", () => completes_each(queued_requests(size)))
+  time("{size} requests one at a time", () => completes_each(queued_requests(1)))
+  time("{size} requests merged", () => {
+    completes_each(Numbers.merge(List.filled_by(size, value => Numbers.request(value))))
+  })
+
+  time("{size} requests cancelled together", mass_cancel)
+  time("{size} requests that time out and are retried", many_timeouts)
 }
