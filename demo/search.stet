@@ -1,9 +1,9 @@
-// A search box. It waits for a pause in the typing before it searches, and abandons a search when a
-// newer one begins.
+// A search box that calls a server. It waits for a pause in the typing before it searches, and
+// abandons a search when a newer one begins. A search that's slow or fails is tried once more.
 
-import reactive { Answer, Network, Stream }
+import reactive { Answer, Event, Network, Order, Stream }
 
-type Problem = offline
+type Problem = offline | slow
 type Step = trim | differs | search
 type Texts = Stream<Text, Problem, Step>
 
@@ -11,40 +11,88 @@ fn steps(step: Step, values: [Text]) -> Answer<Text, Problem, Step> {
   match step {
     :trim => :value(values[0].trim())
     :differs => :keep(values[0] != values[1])
-    :search => :stream(request(values[0]).recover(Texts.of(["couldn't search for {values[0]}"])))
+    :search => :stream(search_for(values[0]))
   }
 }
 
-// Stands in for a server, which is slow to answer a short query and can't find mint.
-fn request(query: Str) -> Texts {
-  if query == "mint" { return Texts.failed(:offline).delay(100ms) }
-  Texts.timer(if query.size < 4 { 900ms } else { 200ms }, "results for {query}")
+fn search_for(query: Str) -> Texts {
+  apology = Texts.of(["couldn't search for {query}"])
+  Texts.request(query).timeout(1s, :slow).retry([50ms]).recover(apology)
 }
 
-// What's in the box, and when. The answer for "to" would come after the one for "tomato".
-const typing: List<(Duration, Text)> = [
-  (0ms, "t"),
-  (100ms, "to"),
-  (600ms, "toma"),
-  (700ms, "tomato"),
-  (1500ms, "tomato "),
-  (2000ms, "mint"),
-  (3000ms, "basil"),
-]
-
 fn main() {
-  var network = Network<Text, Problem, Step>.new()
+  var network = Network<Text, Problem, Step>.new(), outside = Outside {}
   box = network.input()
   queries = box.stream().map(:trim).debounce(300ms).filter_changes(:differs)
   screen = network.subscribe(queries.switch_map(:search), steps)
 
-  for (time, text) in typing {
+  while outside.wait(network.next_due()) is some((time, news)) {
     network.advance_to(time, steps)
-    network.push(box, text, steps)
+    match news {
+      :none_yet => {}
+      :typed(text) => network.push(box, text, steps)
+      :replied(number, event) => if not network.reply_event(number, event, steps) {
+        Log.line("{time}: too late for request {number}")
+      }
+    }
+
+    for Order { at, number, action } in network.collect_orders() {
+      match action {
+        :start(query) => {
+          Log.line("{at}: start request {number} for {query}")
+          outside.ask_server(number, query, at)
+        }
+        :cancel => Log.line("{at}: cancel request {number}")
+      }
+    }
+
+    for notification in network.collect(screen) {
+      if notification.event is :next(line) { Console.print("{notification.at}: {line}") }
+    }
+  }
+}
+
+// The rest stands in for the keyboard, the server and the clock. This server can't be stopped, so
+// it still answers a request that was cancelled. A real program would close the connection.
+
+type News = none_yet | typed(Text) | replied(Int, Event<Text, Problem>)
+
+// What's in the box, and when. The answer for "to" comes after the one for "tomato".
+const typing: List<(Duration, News)> = [
+  (0ms, :typed("t")),
+  (100ms, :typed("to")),
+  (600ms, :typed("toma")),
+  (700ms, :typed("tomato")),
+  (1500ms, :typed("tomato ")),
+  (2000ms, :typed("mint")),
+  (3000ms, :typed("basil")),
+  (4000ms, :typed("thyme")),
+]
+
+data Outside { upcoming: List<(Duration, News)> = typing, has_lost_one: Bool = false }
+
+// Returns the next news and its time, or `:none_yet` if the deadline comes first. It returns none
+// once nothing more can happen.
+fn Outside.wait(edit self, deadline: Duration?) -> (Duration, News)? {
+  if @upcoming.first() is some((time, _)) and time <= (deadline else time) {
+    return @upcoming.remove(0)
   }
 
-  while network.next_due() is some(time) { network.advance_to(time, steps) }
-  for notification in network.collect(screen) {
-    if notification.event is :next(line) { Console.print("{notification.at}: {line}") }
+  (try deadline, :none_yet)
+}
+
+// The server is slow to answer a short query, can't find mint, and loses the first search for
+// thyme.
+fn Outside.ask_server(edit self, number: Int, query: Str, now: Duration) {
+  if query == "mint" {
+    @upcoming.push((now + 25ms, :replied(number, :error(:offline))))
+  } else if query == "thyme" and not @has_lost_one {
+    @has_lost_one = true
+  } else {
+    answered = now + if query.size < 4 { 900ms } else { 200ms }
+    @upcoming.push((answered, :replied(number, :next("results for {query}"))))
+    @upcoming.push((answered, :replied(number, :complete)))
   }
+
+  @upcoming.sort_by(entry => entry.0)
 }
