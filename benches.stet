@@ -120,17 +120,7 @@ pub fn Bench.check_all(
   outcome = @play(cases, expected, served, steps)
 
   // A wrong request is reported first, since it may be why a subscriber missed a reply.
-  for index, (value, _) in requests {
-    compare_request(index, value, served[index], outcome.requests.get(index))
-  }
-
-  if outcome.requests.get(requests.size) is some(extra) {
-    fail WrongRequest {
-      request: requests.size,
-      difference: "expected no more requests, but got one for {extra.value} at {extra.started}",
-    }
-  }
-
+  compare_requests(requests, served, outcome.requests)
   for case, timeline in expected { @compare(case, timeline, outcome.received[case]) }
   if outcome.is_still_running { fail StillRunning { overtime: @overtime } }
 }
@@ -148,10 +138,16 @@ spec fn Bench.goes_as_drawn(
   outcome = @play(cases, expected, served, steps)
   not outcome.is_still_running
     and every case in 0..cases.size { outcome.received[case] == expected[case].notifications }
-    and outcome.requests.size == requests.size
-    and every index in 0..requests.size {
-      outcome.requests[index].is_as_drawn(requests[index].0, served[index])
-    }
+    and are_as_listed(requests, served, outcome.requests)
+}
+
+spec fn are_as_listed<V: Equal, E>(
+  listed: [(V, Str)],
+  drawn: [Timeline<V, E>],
+  actual: [Request<V>],
+) -> Bool {
+  actual.size == listed.size == drawn.size
+    and every index in 0..listed.size { actual[index].is_as_drawn(listed[index].0, drawn[index]) }
 }
 
 spec fn Request.is_as_drawn<V: Equal, E>(self, value: V, timeline: Timeline<V, E>) -> Bool {
@@ -298,6 +294,27 @@ fn Bench.compare(self, case: Size, expected: Timeline<V, E>, actual: [Notificati
 fn describe<V: Shown, E: Shown>(notifications: [Notification<V, E>], index: Int) -> Text {
   notification = notifications.get(index) else return "nothing more"
   "{notification}"
+}
+
+fn compare_requests<V: Equal + Shown, E>(
+  listed: [(V, Str)],
+  drawn: [Timeline<V, E>],
+  actual: [Request<V>],
+) fails WrongRequest {
+  proved require drawn.size == listed.size
+
+  claim succeeds == are_as_listed(listed, drawn, actual)
+
+  for index, (value, _) in listed {
+    compare_request(index, value, drawn[index], actual.get(index))
+  }
+
+  if actual.get(listed.size) is some(extra) {
+    fail WrongRequest {
+      request: listed.size,
+      difference: "expected no more requests, but got one for {extra.value} at {extra.started}",
+    }
+  }
 }
 
 fn compare_request<V: Equal + Shown, E>(

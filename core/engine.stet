@@ -388,6 +388,10 @@ fn Engine.send(
 // Moves a queue's last inner stream into the slot of one that has ended. So it has a slot for each
 // that's running, and keeps nothing of the rest.
 fn Engine.free_slot(edit self, id: NodeId, slot: Size) {
+  proved require every _, node in @nodes { node.target != :node(id, slot) }
+
+  claim @revives_nothing(old self)
+
   _ = @nodes[id].upstreams.swap_remove(slot)
   if @nodes[id].upstreams.get(slot) is some(moved) { @nodes[moved].target = :node(id, slot) }
 }

@@ -8,6 +8,10 @@ internal type Queue<V: Owned + Copy> {
   waiting: Deque<V> = Deque(),
   is_outer_running: Bool = true,
 }
+  claim @running_count <= @limit
+
+  // A value only waits while there's no room for it.
+  claim @waiting.is_empty() or @running_count == @limit
 
 Queue is Equal
 
