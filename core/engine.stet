@@ -447,7 +447,7 @@ fn Engine.carry_out(edit self, id: NodeId, take reaction: Reaction<V, E, Tag>) {
 
       @work.push(:start(inner, :node(id, inner_slot)))
     }
-    :add(inner) => @work.push(:start(inner, :node(id, @nodes[id].upstreams.size)))
+    :add(inner, slot) => @work.push(:start(inner, :node(id, slot)))
   }
 }
 

@@ -64,7 +64,7 @@ internal type Reaction<V: Owned + Copy, E: Owned + Copy, Tag: Owned + Copy> =
   | send(Event<V, E>)
   | send_and_complete(V)
   | switch_to(Stream<V, E, Tag>)  // Stops whatever is in the inner slot, and starts this there.
-  | add(Stream<V, E, Tag>)        // Starts this in a new slot, after the others.
+  | add(Stream<V, E, Tag>, Size)  // Starts this in that slot, which has to be the next.
 
 internal fn Operator.start(edit self, now: Time) {
   if edit self is :script(script) { script.start(now) }
@@ -151,6 +151,35 @@ internal fn Operator.on_event(
     result is :send(sent) and identical(sent, old event)
   }
 
+  // A queue only has as many slots for inner streams as its limit allows.
+  claim if old self is :queue(_, before) {
+    self is :queue(_, after)
+      and after.limit == before.limit
+      and if result is :add(_, new_slot) { inner_slot <= new_slot < inner_slot + before.limit }
+  }
+
+  // Each value starts a timeout's wait again, and every event is passed on.
+  claim if old self is :timeout(before) {
+    result is :send(sent)
+      and identical(sent, old event)
+      and if old event is :next(_) { @due() == now + before.wait.micros() }
+  }
+
+  // An error uses a retry's next wait, or goes through if none is left. Nothing else changes it.
+  claim if old self is :retry(before) {
+    if old event is :error(_) and before.waits.get(before.used_count) is some(wait) {
+      self is :retry(after)
+        and after.used_count == before.used_count + 1
+        and if wait == 0s {
+          result is :switch_to(again) and identical(again, before.upstream)
+        } else {
+          result is :nothing and @due() == now + wait.micros()
+        }
+    } else {
+      result is :send(sent) and identical(sent, old event) and identical(self, old self)
+    }
+  }
+
   // Each value starts a debounce's quiet period again, and only completion cuts that short.
   claim if old self is :debounce(before) {
     self is :debounce(after) and match old event {
@@ -224,7 +253,10 @@ fn Operator.on_value(
       switched(steps(switch.tag, [value]))
     }
     :queue(_, _) if slot >= inner_slot => :send(:next(value))
-    :queue(tag, queue) => added(steps(tag, [queue.offer(value) else return :nothing]))
+    :queue(tag, queue) => {
+      next = queue.offer(value) else return :nothing
+      added(steps(tag, [next]), queue.running_count)
+    }
   }
 }
 
@@ -256,7 +288,7 @@ fn Operator.on_complete(edit self, slot: Size, steps: Steps<V, E, Tag>) -> React
       if slot < inner_slot {
         queue.complete_outer()
       } else if queue.complete_inner() is some(next) {
-        return added(steps(tag, [next]))
+        return added(steps(tag, [next]), queue.running_count)
       }
 
       complete_if(queue.remaining() == 0)
@@ -320,9 +352,10 @@ fn switched<V: Owned + Copy, E: Owned + Copy, Tag: Owned + Copy>(
 
 fn added<V: Owned + Copy, E: Owned + Copy, Tag: Owned + Copy>(
   take answer: Answer<V, E, Tag>,
+  slot: Size,
 ) -> Reaction<V, E, Tag> {
   match take answer {
-    :stream(inner) => :add(inner)
+    :stream(inner) => :add(inner, slot)
     :error(error) => :send(:error(error))
     else => panic("a step for queue_map must answer :stream or :error")
   }
