@@ -155,6 +155,9 @@ pub fn Network.reply_event(
   take event: Event<V, E>,
   steps: Steps<V, E, Tag>,
 ) -> ignorable Bool {
+  claim result == (old @engine).has_open_request(number)
+  claim result or identical(self, old self)
+
   @engine.reply(number, event, @now.micros(), steps)
 }
 

@@ -102,6 +102,17 @@ pub type Engine<V: Owned + Copy, E: Owned + Copy, Tag: Owned + Copy> {
   }
   claim every id, _ in @nodes { id < @next_id }
 
+  // A request's number is new, and it's never left open once its node has stopped.
+  claim @requests.unused_from <= @next_id
+  claim every number in @requests.open {
+    number >= 0 and @nodes.get(number) is some(node) and node.operator is :request(_)
+  }
+
+  // Every cancel that a call causes can be collected when it returns.
+  claim every pub method {
+    if (old @requests).stopped.is_empty() { @requests.stopped.is_empty() }
+  }
+
   // A subscription that has ended stays ended, so its number is never given to another.
   claim every method {
     every subscriber: Subscriber {
@@ -150,6 +161,9 @@ pub fn Engine.reply(
   now: Time,
   steps: Steps<V, E, Tag>,
 ) -> Bool {
+  claim result == (old @requests).is_open(number)
+  claim result or identical(self, old self)
+
   if not @requests.is_open(number) { return false }
   if event.is_ending() { @requests.end(number) }
   @work.push(:send(number, event))
@@ -200,6 +214,7 @@ pub fn Engine.ring_next(edit self, steps: Steps<V, E, Tag>) {
 
 fn Engine.finish_work(edit self, now: Time, steps: Steps<V, E, Tag>) {
   claim @revives_nothing(old self)
+  claim @requests.stopped.is_empty()
 
   while (@work.pop() else @next_share_to_start()) is some(work) {
     match take work {
@@ -454,6 +469,8 @@ fn Engine.carry_out(edit self, id: NodeId, take reaction: Reaction<V, E, Tag>) {
 pub spec fn Engine.waiting_for(self, subscriber: Subscriber) -> [Notification<V, E>] {
   @inboxes.waiting_for(subscriber)
 }
+
+pub spec fn Engine.has_open_request(self, number: Int) -> Bool { @requests.is_open(number) }
 
 // Whether every node that had stopped `before` has stayed stopped.
 spec fn Engine.revives_nothing(self, before: Engine<V, E, Tag>) -> Bool {

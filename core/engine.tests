@@ -67,7 +67,8 @@ test "a queue keeps nothing of the requests that are over" {
     for order in network.collect_orders() { network.reply_event(order.number, :complete, steps) }
   }
 
-  expect footprint(network.engine) == at_first and network.engine.requests == Requests.new()
+  expect footprint(network.engine) == at_first and network.collect_orders() == []
+  check_requests(network.engine)
 }
 
 test "a stream that polls or retries by switching to itself doesn't grow with its rounds" {
@@ -169,13 +170,11 @@ fn check_listeners(engine: NumberEngine) {
   }
 }
 
-// A request is open just while its node runs, and only its uncollected orders outlast that.
+// A request is open just while its node runs, and no cancel is held back after a call.
 fn check_requests(engine: NumberEngine) {
-  var collected = copy engine.requests, fresh = Requests<Int>.new()
-  for id in nodes_where(engine, node => node.operator is :request(_)) { fresh.start(id, 0, 0) }
-  _ = collected.collect()
-  _ = fresh.collect()
-  expect collected == fresh
+  running = nodes_where(engine, node => node.operator is :request(_))
+  expect engine.requests.open == Set.of(running.map(id => Int(id)))
+  expect engine.requests.stopped.is_empty()
 }
 
 // A queue has a slot for each inner stream that's running, and for no other.

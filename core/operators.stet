@@ -191,6 +191,7 @@ internal fn Operator.on_event(
   }
 
   claim @keeps_throttling(old self, result, now)
+  claim if old self is :request(_) { self is :request(_) }
 
   if edit self is :delay(delay) {
     delay.hold(event, now)
