@@ -1,5 +1,5 @@
 # reactive
-Push-based streams for Stet that run on your clock, with a kit for testing them as text timelines. You describe a stream, subscribe to it, push values in, advance the clock and collect what each subscriber is due. The package reads no clock and does no I/O.
+Push-based streams for Stet that run on your clock, with a kit for testing them as text timelines. You describe a stream, subscribe to it, push values in, advance the clock and collect what each subscriber is due. The package reads no clock and does no I/O: to call a server, it gives you orders, and you give it replies.
 
 Add it with `stet add PATH/TO/reactive you/reactive`.
 
@@ -38,7 +38,7 @@ fn main() {
 }
 ```
 
-All of a network's streams have one value type, so use a variant for several kinds. demo/ has a fuller search box and a greenhouse monitor.
+All of a network's streams have one value type, so use a variant for several kinds. demo/ has a search box that calls a server, and a greenhouse monitor.
 
 ## The network
 | Call | What it does |
@@ -51,12 +51,14 @@ All of a network's streams have one value type, so use a variant for several kin
 | `collect(subscriber)` | Takes a subscriber's notifications, which are kept until you do. `notified()` lists who has any. |
 | `unsubscribe(subscriber)` | Stops its stream, and returns what it hadn't collected. |
 | `share(stream)` | Gives all its subscribers one running copy of the stream. That stops when it ends or the last one leaves, and the next one starts it afresh. |
+| `collect_orders()` | Takes the orders to start and cancel requests, oldest first. They're kept until you do. |
+| `reply(number, value, steps)` | Has a request send a value now. `reply_event` can also send `:complete` or `:error(e)`. Both return false, and change nothing, if that request isn't open. |
 | `is_observed(input)` | Says whether anything listens to an input, so you can cancel the work that feeds it. |
 
-A network is plain data, so `copy network` is a snapshot that can go on by itself. Use an input, a subscriber or a shared stream only with the network that made it, or a later copy, since a mix-up isn't detected.
+A network is plain data, so `copy network` is a snapshot that can go on by itself. Use an input, a subscriber, a shared stream or a request's number only with the network that made it, or a later copy, since a mix-up isn't detected.
 
 ## Streams
-The sources are `Stream.of(values)`, `empty()`, `failed(error)`, `silent()`, `timer(wait, value)`, `interval(period, value)` and `script(notifications)`.
+The sources are `Stream.of(values)`, `empty()`, `failed(error)`, `silent()`, `timer(wait, value)`, `interval(period, value)`, `script(notifications)` and `request(value)`.
 
 | Operator | What it sends | Its step is given | and answers |
 |-|-|-|-|
@@ -66,6 +68,7 @@ The sources are `Stream.of(values)`, `empty()`, `failed(error)`, `silent()`, `ti
 | `scan(seed, tag)` | A running total | `[total, value]` | `:value(v)` |
 | `Stream.combine_latest(streams, tag)` | A value for each one received, once every stream has sent one | each stream's latest | `:value(v)` |
 | `switch_map(tag)` | The values of the newest inner stream | `[value]` | `:stream(s)` |
+| `queue_map(tag, limit)` | The values of every inner stream, with at most `limit` running at once | `[value]` | `:stream(s)` |
 | `Stream.merge(streams)` | The values of them all | | |
 | `debounce(quiet)` | A value that no other has followed for `quiet` | | |
 | `throttle(window, edge)` | A window's first value (`:leading`, the default), its last (`:trailing`) or `:both` | | |
@@ -73,18 +76,82 @@ The sources are `Stream.of(values)`, `empty()`, `failed(error)`, `silent()`, `ti
 | `take_first(count)` | The first values, and then completion | | |
 | `start_with(value)` | That value, and then the stream | | |
 | `recover(fallback)` | The stream, and then the fallback if it fails | | |
+| `timeout(wait, error)` | The stream, or that error once `wait` passes with no value | | |
+| `retry(waits)` | The stream, started afresh after each error and the next of the waits | | |
 
 - Any step may answer `:error(e)` to fail its stream. The wrong kind of answer panics.
 - An error discards what a debounce or a throttle holds. Completion makes a debounce send it at once, and waits for a throttle to.
 - With `:both`, a trailing value opens the next window, so that the spacing holds.
-- A wait of 0s passes everything straight through. A negative wait or count, or an interval of 0s, panics.
+- A debounce, throttle or delay of 0s passes everything straight through, and a retry's wait of 0s starts again at once. A negative wait or count, an interval or timeout of 0s, or a limit below 1, panics.
 - `merge`, `combine_latest` and `switch_map` complete once every stream that they listen to has completed. `combine_latest` also does if a stream completes with no value.
-- To poll or retry without end, wait and then switch to the same stream again, as in `request.recover(Texts.timer(1s, "").switch_map(:retry))`. With no wait, the call may never return. A `merge`, `start_with`, `switch_map` or `recover` is dropped once it's only passing one stream on, so finished rounds cost nothing. Any other operator around the next round stays, as does a `recover` that hasn't been used, so put those outside the loop.
-- A shared stream may only switch to shared streams that were made before it, or the call panics. So no stream can feed itself.
+- `queue_map` abandons nothing. Other values wait in order, and when an inner stream completes, the next one's step runs and its stream starts at once. It completes when its upstream has and nothing runs or waits. Any error fails it, stops the rest and drops what waits, so put `retry` or `recover` on the inner stream. With a limit of 1, it sends saves one after another.
+- `timeout` counts from its start, and then from each value. It stops its upstream when it fails.
+- A value doesn't refill `retry`'s waits. When none is left, the error goes through.
+- To poll or retry without end, wait and then switch to the same stream again, as in `request.recover(Texts.timer(1s, "").switch_map(:retry))`. With no wait, the call may never return. A `merge`, `start_with`, `switch_map`, `queue_map` or `recover` is dropped once it's only passing one stream on, so finished rounds cost nothing. Any other operator around the next round stays, including `timeout` and `retry`, as does a `recover` that hasn't been used, so put those outside the loop.
+- A shared stream may only switch to, or queue, shared streams that were made before it, or the call panics. So no stream can feed itself.
+
+## Requests
+Each time that `Stream.request(value)` starts, it opens a request, and you get an order to start it. Do the work, and reply to its number. This is a whole loop for the search box above:
+
+```stet
+import you/reactive { Answer, Network, Order, Stream }
+
+type Problem = offline | slow
+type Step = search
+type Texts = Stream<Text, Problem, Step>
+type News = typed(Text) | found(Int, Text) | lost(Int) | none_yet | closed
+
+// Your own I/O. Only `wait` blocks, until there's news or the time is up.
+port Outside {
+  start_search(number: Int, query: Str)
+  cancel_search(number: Int)
+  wait(at_most: Duration?) -> News
+}
+
+fn steps(_step: Step, values: [Text]) -> Answer<Text, Problem, Step> {
+  request = Texts.request(values[0]).timeout(2s, :slow).retry([100ms, 1s])
+  :stream(request.recover(Texts.of(["couldn't search"])))
+}
+
+fn run() {
+  var network = Network<Text, Problem, Step>.new()
+  box = network.input()
+  screen = network.subscribe(box.stream().debounce(300ms).switch_map(:search), steps)
+  started = Clock.monotonic()
+  while network.is_subscribed(screen) {
+    news = Outside.wait(network.next_due().map(due => max(due - (Clock.monotonic() - started), 0s)))
+    network.advance_to(Clock.monotonic() - started, steps)
+    match news {
+      :typed(text) => network.push(box, text, steps)
+      :found(number, results) => {
+        network.reply(number, results, steps)  // If it's late, nothing happens.
+        network.reply_event(number, :complete, steps)
+      }
+      :lost(number) => network.reply_event(number, :error(:offline), steps)
+      :none_yet => {}
+      :closed => network.unsubscribe(screen)
+    }
+
+    for Order { number, action, .. } in network.collect_orders() {
+      match action {
+        :start(query) => Outside.start_search(number, query)
+        :cancel => Outside.cancel_search(number)
+      }
+    }
+
+    for notification in network.collect(screen) { Console.print("{notification}") }
+  }
+}
+```
+
+- Collect the orders after anything that runs or stops a stream, including `subscribe`, `advance_to` and `unsubscribe`. Each has its time, `at`.
+- A network never uses a number twice. Later requests have higher ones, with gaps.
+- Completion or an error ends a request, with no cancel. One that's stopped in any other way is cancelled, even in the instant that it started.
+- A switch cancels before it starts. Requests that are stopped together, by one call or one timer with no start in between, are cancelled oldest first.
 
 ## Simultaneous events
 1. Timers that are due at some time go off before anything that you do at that time.
-2. A wait ends before an event of the same time reaches it. So with `debounce(30ms)`, two values that are 30ms apart are both sent.
+2. A wait ends before an event of the same time reaches it. So with `debounce(30ms)`, two values that are 30ms apart are both sent, and an event that comes just as a timeout ends is too late.
 3. Each event goes all the way downstream before the next is looked at. One that reaches `combine_latest` by two routes arrives twice, and the step sees the state in between.
 4. Otherwise, the operator that started first goes first: earlier subscribers before later ones, and listed streams from left to right. Timers inside shares come after the rest, newest share first.
 5. A stream that starts while an input or a share is handing out a value doesn't get that value from it, though it may from another running share that the value has yet to reach. A share starts after everything else that its cause sets off, so every route to it hears what it sends at once.
@@ -95,7 +162,7 @@ The sources are `Stream.of(values)`, `empty()`, `failed(error)`, `silent()`, `ti
 | `-`, `[90]` | An empty frame, or 90 of them |
 | `a` | A value or an error from your legend |
 | `\|` | Completion |
-| `^`, `!` | The subscriber comes (by default, in the first frame) or leaves |
+| `^`, `!` | The subscriber comes (by default, in the first frame) or leaves. For a request, it starts or is cancelled |
 | `(ab\|)` | Several of those, in one frame |
 
 Spaces take no time. This tests the example above:
@@ -112,27 +179,45 @@ test "only a pause in the typing starts a search" {
 }
 ```
 
-A `hot` timeline plays once from time zero, and a `cold` one starts afresh for each subscriber. `check_all` checks several subscribers in one run. Within a frame, timers go off first. Then subscribers come in the order of their cases, hot inputs send in the order that they were made, and subscribers leave. A check goes on until no timer is left, so end an endless stream's timeline with `!`. A mismatch gives the first difference, and draws both timelines.
+A `hot` timeline plays once from time zero, and a `cold` one starts afresh for each subscriber. `check_all` checks several subscribers in one run. Within a frame, timers go off first. Then subscribers come in the order of their cases, hot inputs send in the order that they were made, requests get their replies, oldest first, and subscribers leave. A check goes on until no timer is left, so end an endless stream's timeline with `!`. A mismatch gives the first difference, and draws both timelines.
+
+The bench also plays the server. List the requests that you expect, in the order that they start, each with its value and a timeline whose events are the replies to send. This tests the search in the loop above:
+
+```stet
+test "a newer search cancels the one before" {
+  legend: List<(Char, Text)> = [('a', "to"), ('b', "tomato"), ('B', "red")]
+  var bench = Bench<Text, Problem, Step>.new(Notation.new(100ms, legend))
+  search = bench.hot("a---b").debounce(300ms).switch_map(:search)
+  requests: List<(Text, Str)> = [("to", "---^---!"), ("tomato", "-------^-(B|)")]
+  expect bench.check(search, "---------B", steps, requests) succeeds
+}
+```
+
+A missing or extra request, a wrong value, or a start or cancel that isn't as drawn fails the check with `WrongRequest`, which says which one, counting from 0, and how. A check that lists no requests expects none.
 
 ## What's proved
 The proofs are for calls that return, and for the value, error and tag types that the package itself uses, such as Int and the demos'.
 
-- **Advancing in one jump or in any smaller steps leaves the same network,** with the same notifications and timestamps, and only a step backward is refused (proved.stet). This is for a step function that has no effects, with any table of answers. Collecting between the steps is only tested.
+- **Advancing in one jump or in any smaller steps leaves the same network,** with the same notifications, orders and timestamps, and only a step backward is refused (proved.stet). This is for a step function that has no effects, with any table of answers. Collecting between the steps is only tested.
 - **Nothing is sent to a subscriber that has ended.** Its inbox closes on completion, failure or unsubscription, and never reopens. No operator is then left that feeds it, and the network keeps no root operator for it. That the operators further upstream are freed too is only tested.
 - **`collect` and `unsubscribe` hand over what an inbox was given, in order and once,** and `notified` lists just those who have something to collect. That each notification gets as far as the inbox is only tested.
 - **A share is never fed by two running copies of its upstream.** That it starts and stops at the right times, and hands each event to every subscriber, is only tested.
 - **A switch stops the old inner stream's last operator before it starts the new one,** and a stopped operator never runs again, and has whatever it had left to send dropped. Each outer value asks for a switch, or fails the stream. The proof relies on an operator's upstreams starting in order, which is checked as each one starts. That the engine hands the request on, and that the old stream had no start still waiting, are only tested.
 - **An operator that's dropped for only passing one stream on would have changed no event.** That it has just that stream left, which then takes its place, is only tested.
 - **A debounce releases only its newest value, once, after a full quiet period or at completion. A throttle releases values at least a window apart.** That they're given the right waits and times, that they're woken on time, and that what they release is passed on at once, are only tested.
-- **A bench's check passes exactly when every case got just the notifications that were read from its timeline, and no timer is left.** This is for a step function that has no effects. Reading the timelines and playing them are only tested.
+- **No request starts twice, and none is cancelled twice, without a start, or as well as being ended by you. One whose stream has stopped, and that you hadn't ended, has its cancel by the time the call returns.** That a request's stream orders its start, that it's only cancelled once that stream stops, and the orders' values, times and sequence, are only tested.
+- **`reply_event` says whether the request was open, and changes nothing if it wasn't.** That a reply reaches its stream, and that an ending closes the request, are only tested.
+- **A queueing map never counts more inner streams than its limit, and releases its values in the order that they came, skipping none. A value only waits while the count is at the limit.** That the count matches the streams that run is checked as each one starts. That a released value's step runs and its stream starts, and when the map ends, are only tested.
+- **A timeout passes each event on, and each value starts its wait again. At each error, a retry takes its next wait, or passes the error on if none is left.** A timeout's first wait, and what either does when a wait ends, are only tested.
+- **A bench's check passes exactly when every case got just the notifications that were read from its timeline, the requests that it saw have just the listed values, starts and cancels, and no timer is left.** This is for a step function that has no effects. Reading the timelines, playing them and recording the requests are only tested.
 - **A script's check accepts just those** whose times are in order from 0s, with nothing after an ending.
 
 ## What's checked as it runs
-Each of these panics: the wrong kind of answer, a negative wait or count, an interval of 0s, a share that switches to one that isn't older, and a throttle that's given an earlier time than before or is closed at the wrong one.
+Each of these panics: the wrong kind of answer, a negative wait or count, an interval or timeout of 0s, a limit below 1, a share that switches to or queues one that isn't older, and a throttle that's given an earlier time than before or is closed at the wrong one.
 
 ## What's only tested
-- Every operator, sharing and the order of simultaneous events are compared, on random networks, with a model that has no timers or queues (tests/model.tests). Its ticks run from a microsecond to a century.
-- Random networks also check that more subscribers to a share run no more steps, that sleeping until `next_due()` misses nothing (tests/rules.tests), and that after each call the engine holds just what its live subscriptions need (core/engine.tests).
-- Random loops check that finished rounds are freed (core/engine.tests).
+- Every operator, sharing, requests' orders and replies, and the order of simultaneous events are compared, on random networks, with a model that has no timers or queues (tests/model.tests). Its ticks run from a microsecond to a century.
+- Random networks also check that more subscribers to a share run no more steps, that each request gets a start and then its ending or one cancel, that sleeping until `next_due()` misses nothing (tests/rules.tests), and that after each call the engine holds just what its live subscriptions need (core/engine.tests).
+- Random loops check that finished rounds are freed, and a queue of requests that nothing is kept of those that are over (core/engine.tests).
 - The bench is tried on random drawings, where any one slip in any case has to be blamed on that case, and a mismatch has to draw what was really sent (tests/drawings.tests).
-- test/scale.stet runs networks of 200,000 operators, subscribers or rounds.
+- test/scale.stet runs networks of 200,000 operators, subscribers, rounds or requests, each within 10 seconds.
