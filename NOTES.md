@@ -26,4 +26,4 @@
 - A wait that would end past the clock's range (about 36,000 years) never ends.
 - A mismatch draws an event that falls between frames in the frame that it's inside, and one that isn't in the legend as `?`. Its first line gives the exact time and value. Its sketch stops, with `…`, at ten more notifications than were expected.
 - If a check finds both a wrong request and a wrong output, it reports the request, since that decides which replies were sent. Of several wrong requests, it reports the first in the list.
-- A reply that's drawn in the frame of its request's cancel is still sent. If it's too late by then, it changes nothing, and doesn't fail the check.
+- A reply that's drawn in the frame of its request's cancel is still sent. If it's too late by then, it changes nothing, and doesn't fail the check. No reply can be drawn after the `!`, since nothing follows one in any timeline.
