@@ -1,7 +1,7 @@
 # Notes
 
 ## Open questions
-- Which requests are "stopped together", and so cancelled oldest first? Here it's all those that one call or one timer stops with no start in between, even if an error reaches them one operator at a time. Two timers of the same time count as two causes, and go in the order of the timers.
+- May a throttle's last value come less than a window after the one before? "Finish a throttled stream promptly" asks for the held value at once on completion, but doesn't lift rule 6, and none of its cases needs that. So where they clash, rule 6 holds, and the value and the completion come as soon as it allows. With a trailing throttle of 100, "a" at 0, "b" at 110 and completion at 120, I hear "a" at 100, and "b" and completion at 200, not at 120. So an editor that's closed just after a save still waits for the rest of that minute, and a `:both` throttle that holds a value always waits for its window.
 
 ## Rules that must always hold
 1. Nothing reaches me after my stream has completed or failed, or after I've unsubscribed.
@@ -16,6 +16,8 @@
 10. Each request gets one start, and then one cancel if it's stopped before I end it, and otherwise none.
 11. A queueing map never exceeds its limit, and starts its values in order, skipping none.
 12. Once a request is over and I've collected its orders, the network keeps nothing for it.
+13. Completion never loses the value that a throttle holds. I get it once, before the completion, and as soon as rule 6 allows: at once, unless the throttle sent a value less than a window ago.
+14. Until its upstream completes, a throttle sends the same values, at the same times, as if it never would.
 
 ## Other rules
 - A share stops once it has ended or lost its last subscriber, and the next subscriber starts it afresh. So does a lone subscriber that switches from a share to the same share, and a `scan` inside then loses its total.

@@ -147,7 +147,7 @@ fn run() {
 - Collect the orders after anything that runs or stops a stream, including `subscribe`, `advance_to` and `unsubscribe`. Each has its time, `at`.
 - A network never uses a number twice. Later requests have higher ones, with gaps.
 - Completion or an error ends a request, with no cancel. One that's stopped in any other way is cancelled, even in the instant that it started.
-- A switch cancels before it starts. Requests that are stopped together, by one call or one timer with no start in between, are cancelled oldest first.
+- A switch cancels before it starts. Requests that are stopped together, by one call or one timer with no start in between, are cancelled oldest first. Two timers of the same time are two causes, and their cancels go in the timers' order.
 
 ## Simultaneous events
 1. Timers that are due at some time go off before anything that you do at that time.
