@@ -200,7 +200,7 @@ internal fn Operator.on_event(
 
   match take event {
     :next(value) => @on_value(slot, value, now, steps)
-    :complete => @on_complete(slot, steps)
+    :complete => @on_complete(slot, now, steps)
     :error(error) => @on_error(error, now)
   }
 }
@@ -261,13 +261,16 @@ fn Operator.on_value(
   }
 }
 
-fn Operator.on_complete(edit self, slot: Size, steps: Steps<V, E, Tag>) -> Reaction<V, E, Tag> {
+fn Operator.on_complete(
+  edit self,
+  slot: Size,
+  now: Time,
+  steps: Steps<V, E, Tag>,
+) -> Reaction<V, E, Tag> {
   match edit self {
     :debounce(debounce) => :send_and_complete(debounce.release() else return :send(:complete))
-    :throttle(throttle) if throttle.is_holding() => {
-      throttle.is_completing = true
-      :nothing
-    }
+    :throttle(throttle) if throttle.is_holding() =>
+      :send_and_complete(throttle.complete(now) else return :nothing)
     :merge(running_count) => {
       running_count -= 1
       complete_if(running_count == 0)

@@ -40,11 +40,11 @@ internal type Throttle<V: Owned + Copy> {
   edge: Edge,
   closes: Time? = none,
   held: V? = none,
+  last_sent: Time? = none,
   internal is_completing: Bool = false,
 
-  // These two are for the claims. They aren't ProofOnly, since then a Stream would have no `==`.
+  // This is for the claims. It isn't ProofOnly, since then a Stream would have no `==`.
   clock: Time = 0,  // The latest time that it has been given.
-  last_sent: Time? = none,
 }
   // Nothing is held without a window whose closing will send it.
   claim @held is none or @closes is not none
@@ -102,6 +102,17 @@ internal fn Throttle.close(edit self, now: Time) -> V? {
   // A trailing value opens a window of its own, or a leading one could come right behind it.
   @closes = if @held is not none and @edge.is_leading { now + @window.micros() } else { none }
   @held.take()
+}
+
+// Cuts the window short, since no more values can come, and returns the held value if it's to be
+// sent now. If that would be less than a window after the last, it's due as soon as it wouldn't.
+internal fn Throttle.complete(edit self, now: Time) -> V? {
+  require now >= @clock
+
+  @clock = now
+  @is_completing = true
+  @closes = if @last_sent is some(sent) { max(now, sent + @window.micros()) } else { now }
+  if @closes == now { @close(now) } else { none }
 }
 
 // Whether a call that returned `sent` recorded it, and was a whole window after the last to do so.

@@ -114,8 +114,8 @@ pub fn Stream.debounce(self, quiet: Wait) -> Stream<V, E, Tag> {
 }
 
 // Sends values no closer together than `window`. A value opens a window if none is open, and `edge`
-// says which of that window's values are sent. Completion waits for a trailing value to be sent,
-// and an error discards it.
+// says which of that window's values are sent. Completion sends a held value at once, or a window
+// after the last value if that's later, and then the stream completes. An error discards it.
 pub fn Stream.throttle(self, window: Wait, edge: Edge = :leading) -> Stream<V, E, Tag> {
   if window == 0s { self } else { Stream.from(:throttle(Throttle.new(window, edge)), [self]) }
 }

@@ -369,8 +369,13 @@ fn throttled(history: History, window: Int, edge: Edge, turn: Turn) -> History {
   }
 
   ending = ending_of(history) else return sent
-  if ending.event is :complete and sent.last() is some(last) and last.stamp > ending.stamp {
-    return sent + [Happening { stamp: Stamp { ..last.stamp, path: [1] }, event: :complete }]
+  if ending.event is :complete and sent.last() is some(held) and held.stamp > ending.stamp {
+    // The held value comes with the completion, unless that would crowd the one before.
+    earlier = sent[..sent.size - 1]
+    crowded = earlier.last_where(h => ending.time() - h.time() < window)
+    stamp = if crowded is some(h) { timer_stamp(h.time() + window, turn) } else { ending.stamp }
+    finish = Happening { stamp, event: :complete }
+    return earlier + [finish.with_first(held.event), finish.then_complete()]
   }
 
   sent + [ending]

@@ -49,9 +49,13 @@ test "a lone value is sent once, whatever the edge" {
   check_throttle(:both, "1----|", "1----|")
 }
 
-test "completion waits for a trailing value, and an error doesn't" {
+test "completion sends a trailing value as soon as the spacing allows, and an error discards it" {
   check_throttle(:leading, "12|", "1-|")
-  check_throttle(:trailing, "12|", "---(2|)")
+  check_throttle(:trailing, "12|", "--(2|)")
+  check_throttle(:trailing, "1---2|", "---1--(2|)")
+  check_throttle(:trailing, "1---2-|", "---1--(2|)")
+  check_throttle(:trailing, "1----2-|", "---1---(2|)")
+  check_throttle(:trailing, "1--(2|)", "---1--(2|)")
   check_throttle(:both, "12|", "1--(2|)")
   check_throttle(:both, "1|", "1|")
   check_throttle(:both, "12#", "1-#")
