@@ -84,6 +84,23 @@ fn large_audience() -> Bool {
   subscribers.all(subscriber => network.unsubscribe(subscriber).size == 1)
 }
 
+// Each throttle has sent one value at 1s, and holds another when its input completes.
+fn mass_finish(completed: Duration, finished: Duration) -> Bool {
+  var network = NumberNetwork.new()
+  input = network.input()
+  throttled = input.stream().throttle(1s, :trailing)
+  subscribers = List.filled_by(size, _ => network.subscribe(throttled, steps))
+  network.push(input, 1, steps)
+  network.advance_to(completed, steps)
+  network.push(input, 2, steps)
+  network.push_event(input, :complete, steps)
+  network.advance_to(finished, steps)
+  network.next_due() is none and subscribers.all(subscriber => {
+    network.collect(subscriber).map(heard => (heard.at, heard.event))
+      == [(1s, :next(1)), (finished, :next(2)), (finished, :complete)]
+  })
+}
+
 fn queued_requests(limit: Int) -> Numbers {
   Numbers.of(List.filled_by(size, value => Int(value))).queue_map(:ask, limit)
 }
@@ -145,6 +162,8 @@ fn main() {
   time("{size} polls that each send a value", long_poll)
   time("{size} retries that each send a value", long_retry)
   time("{size} subscribers to one share", large_audience)
+  time("{size} throttles that finish at once", () => mass_finish(3s, 3s))
+  time("{size} throttles that finish a window after their last value", () => mass_finish(1.5s, 2s))
   time("{size} requests open at once", () => completes_each(queued_requests(size)))
   time("{size} requests one at a time", () => completes_each(queued_requests(1)))
   time("{size} requests merged", () => {

@@ -85,9 +85,13 @@ test "unsubscribing discards what's held" {
 type Gap = Int where 0 <= it <= 8
 type Span = Int where 1 <= it <= 6
 
-// Pushes 0, 1, 2, … with these gaps before them, and completes long after. Returns when each was
-// pushed, and the values that came out, with their times.
-fn paced(gaps: [Gap], pace: fn(Numbers) -> Numbers) -> (List<Duration>, List<(Int, Duration)>) {
+// Pushes 0, 1, 2, … with these gaps before them, and completes after the pause. Returns when each
+// was pushed, and the values that came out, with their times.
+fn paced(
+  gaps: [Gap],
+  pace: fn(Numbers) -> Numbers,
+  pause: Duration = 1s,
+) -> (List<Duration>, List<(Int, Duration)>) {
   var network = NumberNetwork.new(), pushed = List<Duration>()
   input = network.input()
   subscriber = network.subscribe(pace(input.stream()), steps)
@@ -97,8 +101,9 @@ fn paced(gaps: [Gap], pace: fn(Numbers) -> Numbers) -> (List<Duration>, List<(In
     pushed.push(network.now)
   }
 
-  network.advance_to(network.now + 1s, steps)
+  network.advance_to(network.now + pause, steps)
   network.push_event(input, :complete, steps)
+  network.advance_to(network.now + 1s, steps)
   (pushed, network.collect(subscriber).filter_map(timed_value))
 }
 
@@ -132,4 +137,24 @@ test "throttled values never crowd, repeat or go stale" (gaps: List<Gap>, span: 
 
   expect heard.is_empty() == gaps.is_empty()
   if edge != :leading { expect (heard.last()?.0 else -1) == gaps.size - 1 }
+}
+
+test "completion only hurries a throttle's last value, and never loses or crowds it" (
+  gaps: List<Gap>,
+  span: Span,
+  edge: Edge,
+) {
+  window = span * 1us
+  (pushed, unhurried) = paced(gaps, input => input.throttle(window, edge))
+  for pause in 0..=span {
+    (_, heard) = paced(gaps, input => input.throttle(window, edge), pause * 1us)
+    completed = (pushed.last() else 0s) + pause * 1us
+    expect heard.map(sent => sent.0) == unhurried.map(sent => sent.0)
+    for index, (_, time) in heard {
+      earliest = if index == 0 { 0s } else { heard[index - 1].1 + window }
+      usual = unhurried[index].1
+      expect earliest <= time <= usual
+      expect time == if usual <= completed { usual } else { max(completed, earliest) }
+    }
+  }
 }

@@ -119,6 +119,15 @@ test "two calls at the same time give their cancels in the order of the calls" {
   expect client.orders()[2..] == ["cancel R2 at 0", "cancel R1 at 0"]
 }
 
+test "two timers of the same time give their cancels in the order of the timers" {
+  var client = Client {}
+  _ = client.subscribe(Texts.timer(5ms, "late").switch_map(:ask).timeout(10ms, :slow))
+  _ = client.subscribe(Texts.request("early").timeout(10ms, :slow))
+  client.advance_to(10ms)
+  expect client.orders()
+    == ["start R1 early at 0", "start R2 late at 5", "cancel R2 at 10", "cancel R1 at 10"]
+}
+
 test "an order can be printed" {
   start = Order<Text> { at: 300ms, number: 7, action: :start("to") }
   expect "{start}" == "start(to) for request 7 at 300ms"
