@@ -207,6 +207,7 @@ The proofs are for calls that return, and for the value, error and tag types tha
 - **A switch stops the old inner stream's last operator before it starts the new one,** and a stopped operator never runs again, and has whatever it had left to send dropped. Each outer value asks for a switch, or fails the stream. The proof relies on an operator's upstreams starting in order, which is checked as each one starts. That the engine hands the request on, and that the old stream had no start still waiting, are only tested.
 - **An operator that's dropped for only passing one stream on would have changed no event.** That it has just that stream left, which then takes its place, is only tested.
 - **A debounce releases only its newest value, once, after a full quiet period or at completion. A throttle releases values at least a window apart.** That they're given the right waits and times, that they're woken on time, and that what they release is passed on at once, are only tested.
+- **At completion, a throttle releases what it holds and then completes, at once unless it holds a value and released its last less than a window ago. In that case it keeps the value, and is due just one window after that last. When it's next woken, it releases the value, once, and completes.** That it's woken on time with no event in between, that the value reaches you before the completion, that no timer is left, and that its earlier values are unaffected, are only tested.
 - **No request starts twice, and none is cancelled twice, without a start, or as well as being ended by you. One whose stream has stopped, and that you hadn't ended, has its cancel by the time the call returns.** That a request's stream orders its start, that it's only cancelled once that stream stops, and the orders' values, times and sequence, are only tested.
 - **`reply_event` says whether the request was open, and changes nothing if it wasn't.** That a reply reaches its stream, and that an ending closes the request, are only tested.
 - **A queueing map never counts more inner streams than its limit, and releases its values in the order that they came, skipping none. A value only waits while the count is at the limit.** That the count matches the streams that run is checked as each one starts. That a released value's step runs and its stream starts, and when the map ends, are only tested.

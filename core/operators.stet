@@ -109,6 +109,14 @@ internal fn Operator.on_alarm(edit self, now: Time) -> Reaction<V, E, Tag> {
       and @due() is none
   }
 
+  // A throttle sends what it held, once, and then completes if its upstream has.
+  claim if old self is :throttle(before) and before.waiting() is not none {
+    self is :throttle(after)
+      and after.waiting() is none
+      and identical(result.value(), before.waiting())
+      and (result is :send_and_complete(_)) == before.is_completing
+  }
+
   claim @keeps_throttling(old self, result, now)
 
   match edit self {
@@ -188,6 +196,23 @@ internal fn Operator.on_event(
         and identical(result.value(), before.waiting())
       :error(_) => result is :send(:error(_))
     }
+  }
+
+  // Completion never loses what a throttle holds, and only waits as long as the spacing needs.
+  claim if old self is :throttle(before) and old event is :complete {
+    self is :throttle(after)
+      and if before.waiting() is none {
+        result is :send(:complete)
+      } else if before.first_chance(now) == now {
+        result is :send_and_complete(_)
+          and identical(result.value(), before.waiting())
+          and after.waiting() is none
+      } else {
+        result is :nothing
+          and identical(after.waiting(), before.waiting())
+          and after.is_completing
+          and after.due() == before.first_chance(now)
+      }
   }
 
   claim @keeps_throttling(old self, result, now)

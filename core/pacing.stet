@@ -115,6 +115,17 @@ internal fn Throttle.complete(edit self, now: Time) -> V? {
   if @closes == now { @close(now) } else { none }
 }
 
+internal spec fn Throttle.waiting(self) -> V? { @held }
+
+// The first time, from `now` on, that's at least a window after the last value that it sent.
+internal spec fn Throttle.first_chance(self, now: Time) -> Int {
+  if @last_sent is some(last) and now - last < @window.micros() {
+    last + @window.micros()
+  } else {
+    now
+  }
+}
+
 // Whether a call that returned `sent` recorded it, and was a whole window after the last to do so.
 internal spec fn Throttle.keeps_its_distance(
   self,
