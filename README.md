@@ -198,25 +198,36 @@ test "a newer search cancels the one before" {
 A missing or extra request, a wrong value, or a start or cancel that isn't as drawn fails the check with `WrongRequest`, which says which one, counting from 0, and how. A check that lists no requests expects none.
 
 ## What's proved
-The proofs are for calls that return, and for the value, error and tag types that the package itself uses, such as Int and the demos'.
+The proofs are for calls that return, and for the value, error and tag types that the package itself uses, such as Int and the demos'. Those of the clock and the bench are for a step function that has no effects.
 
-- **Advancing in one jump or in any smaller steps leaves the same network,** with the same notifications, orders and timestamps, and only a step backward is refused (proved.stet). This is for a step function that has no effects, with any table of answers. Collecting between the steps is only tested.
-- **Nothing is sent to a subscriber that has ended.** Its inbox closes on completion, failure or unsubscription, and never reopens. No operator is then left that feeds it, and the network keeps no root operator for it. That the operators further upstream are freed too is only tested.
-- **`collect` and `unsubscribe` hand over what an inbox was given, in order and once,** and `notified` lists just those who have something to collect. That each notification gets as far as the inbox is only tested.
+### The network
+- **Advancing in one jump or in smaller steps leaves the same network,** with the same notifications, orders and timestamps. Only a step backward is refused (proved.stet). Collecting between the steps is only tested.
+- **Nothing is sent to a subscriber once its stream has completed or failed, or it has unsubscribed.**
+- **`collect` and `unsubscribe` hand over the notifications that are waiting, in order and once,** and `notified` lists just those who have some. That each notification gets there, and stays until then, is only tested.
 - **A share is never fed by two running copies of its upstream.** That it starts and stops at the right times, and hands each event to every subscriber, is only tested.
-- **A switch stops the old inner stream's last operator before it starts the new one,** and a stopped operator never runs again, and has whatever it had left to send dropped. Each outer value asks for a switch, or fails the stream. The proof relies on an operator's upstreams starting in order, which is checked as each one starts. That the engine hands the request on, and that the old stream had no start still waiting, are only tested.
-- **An operator that's dropped for only passing one stream on would have changed no event.** That it has just that stream left, which then takes its place, is only tested.
-- **A debounce releases only its newest value, once, after a full quiet period or at completion. A throttle releases values at least a window apart.** That they're given the right waits and times, that they're woken on time, and that what they release is passed on at once, are only tested.
-- **At completion, a throttle releases what it holds and then completes, at once unless it holds a value and released its last less than a window ago. In that case it keeps the value, and is due just one window after that last. When it's next woken, it releases the value, once, and completes.** That it's woken on time with no event in between, that the value reaches you before the completion, that no timer is left, and that its earlier values are unaffected, are only tested.
-- **No request starts twice, and none is cancelled twice, without a start, or as well as being ended by you. One whose stream has stopped, and that you hadn't ended, has its cancel by the time the call returns.** That a request's stream orders its start, that it's only cancelled once that stream stops, and the orders' values, times and sequence, are only tested.
-- **`reply_event` says whether the request was open, and changes nothing if it wasn't.** That a reply reaches its stream, and that an ending closes the request, are only tested.
-- **A queueing map never counts more inner streams than its limit, and releases its values in the order that they came, skipping none. A value only waits while the count is at the limit.** That the count matches the streams that run is checked as each one starts. That a released value's step runs and its stream starts, and when the map ends, are only tested.
-- **A timeout passes each event on, and each value starts its wait again. At each error, a retry takes its next wait, or passes the error on if none is left.** A timeout's first wait, and what either does when a wait ends, are only tested.
-- **A bench's check passes exactly when every case got just the notifications that were read from its timeline, the requests that it saw have just the listed values, starts and cancels, and no timer is left.** This is for a step function that has no effects. Reading the timelines, playing them and recording the requests are only tested.
-- **A script's check accepts just those** whose times are in order from 0s, with nothing after an ending.
+- **A switch cuts off the old inner stream before it starts the new one,** and what that stream had left to send is dropped. That each new value brings this about, and that an old stream can't start late, are only tested.
+- **No request starts twice, and none is cancelled twice or without a start.** That a stopped request is cancelled, and that one you've ended isn't, are only partly proved. It's only tested that an unsubscription, a switch or a timeout reaches the request to stop it, and that your completion or error closes it. So is what `collect_orders` gives you: each start and cancel, with its value and time, in order.
+- **`reply_event` says whether the request was open, and changes nothing if it wasn't.** That the reply reaches the request's stream is only tested.
+
+That everything upstream of a stopped stream stops too, and is freed, is only tested.
+
+### Single operators
+These are proved of each operator by itself. It's only tested that it gets the waits or the limit that you asked for, that it's given each event and woken on time, and that what it sends is passed on at once.
+
+- **A debounce sends only its newest value, once, after a full quiet period or at completion.**
+- **A throttle sends values at least a window apart.**
+- **At completion, a throttle sends the value that it holds, once, and then completes.** It does so at once, unless that value would come less than a window after its last, and then it waits just until that window is up. That it leaves no timer, and that its earlier values are unaffected, are only tested.
+- **A queueing map never counts more running streams than its limit, and values leave its queue in order, with none skipped.** A value only waits while the count is at the limit. The count is checked against the running streams as each one starts. That each value joins the queue, that its stream starts when it leaves, and when the map ends, are only tested.
+- **A timeout passes each event on, and each value starts its wait again.** Its first wait, and that it fails when a wait ends, are only tested.
+- **At each error, a retry takes its next wait, or passes the error on if none is left.** That it starts again after the wait is only tested.
+- **An operator that's only passing one stream on changes no event,** so a loop can drop it. That only those are dropped, and that the stream takes its place, are only tested.
+
+### Timelines and scripts
+- **A bench's check passes exactly when the run that it recorded matches what you drew:** the same notifications, the same requests with the same starts and cancels, and no timer left. Reading the timelines, playing them and recording the run are only tested.
+- **The check on a script accepts it exactly when its times are in order from 0s, and nothing follows an ending.** That `Stream.script` applies that check is only tested.
 
 ## What's checked as it runs
-Each of these panics: the wrong kind of answer, a negative wait or count, an interval or timeout of 0s, a limit below 1, a share that switches to or queues one that isn't older, and a throttle that's given an earlier time than before or is closed at the wrong one.
+Each of these panics: the wrong kind of answer, a negative wait or count, an interval or timeout of 0s, a limit below 1, a share that switches to or queues one that isn't older, and a throttle that's given an earlier time than before or is closed at the wrong one. So does an operator whose upstreams start out of order, which the proof of switching relies on. Only a bug in the package could cause those last two.
 
 ## What's only tested
 - Every operator, sharing, requests' orders and replies, and the order of simultaneous events are compared, on random networks, with a model that has no timers or queues (tests/model.tests). Its ticks run from a microsecond to a century.
