@@ -1,8 +1,5 @@
 # Notes
 
-## Open questions
-- May a throttle's last value come less than a window after the one before? "Finish a throttled stream promptly" asks for the held value at once on completion, but doesn't lift rule 6, and none of its cases needs that. So where they clash, rule 6 holds, and the value and the completion come as soon as it allows. With a trailing throttle of 100, "a" at 0, "b" at 110 and completion at 120, I hear "a" at 100, and "b" and completion at 200, not at 120. So an editor that's closed just after a save still waits for the rest of that minute, and a `:both` throttle that holds a value always waits for its window.
-
 ## Rules that must always hold
 1. Nothing reaches me after my stream has completed or failed, or after I've unsubscribed.
 2. I get my notifications one at a time, in order, and none is lost or repeated.
@@ -20,6 +17,8 @@
 14. Until its upstream completes, a throttle sends the same values, at the same times, as if it never would.
 
 ## Other rules
+- Throttled values stay a window apart even at completion, since a throttle may be guarding a rate limit. With a trailing throttle of 100, "a" at 0, "b" at 110 and completion at 120, I hear "a" at 100, and "b" and completion at 200.
+- After a burst, a network may keep spare room for later work, so long as more bursts of that size don't keep adding to it. Rules 8, 9 and 12 allow that.
 - A share stops once it has ended or lost its last subscriber, and the next subscriber starts it afresh. So does a lone subscriber that switches from a share to the same share, and a `scan` inside then loses its total.
 - A step that gives the wrong kind of answer panics.
 - An input, a subscriber, a shared stream or a request's number from another network or bench isn't detected. It means whatever has the same number here, and if nothing has, the call may panic.

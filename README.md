@@ -235,3 +235,4 @@ Each of these panics: the wrong kind of answer, a negative wait or count, an int
 - Random loops check that finished rounds are freed, and a queue of requests that nothing is kept of those that are over (core/engine.tests).
 - The bench is tried on random drawings, where any one slip in any case has to be blamed on that case, and a mismatch has to draw what was really sent (tests/drawings.tests).
 - test/scale.stet runs networks of 200,000 operators, subscribers, rounds or requests, each within 10 seconds.
+- test/bursts.stet checks that repeated bursts of subscribers and requests don't keep adding to a network's memory.
