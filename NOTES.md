@@ -15,6 +15,7 @@
 12. Once a request is over and I've collected its orders, the network keeps nothing for it.
 13. Completion never loses the value that a throttle holds. I get it once, before the completion, and as soon as rule 6 allows: at once, unless the throttle sent a value less than a window ago.
 14. Until its upstream completes, a throttle sends the same values, at the same times, as if it never would.
+15. Stopping a check early only ever shortens one that fails. It passes exactly when it would have if it had run on.
 
 ## Other rules
 - Throttled values stay a window apart even at completion, since a throttle may be guarding a rate limit. With a trailing throttle of 100, "a" at 0, "b" at 110 and completion at 120, I hear "a" at 100, and "b" and completion at 200.
@@ -26,5 +27,5 @@
 - A loop with no wait isn't cut off. A step that switches to a stream which at once runs that step again, without end, never returns, and fills memory.
 - A wait that would end past the clock's range (about 36,000 years) never ends.
 - A mismatch draws an event that falls between frames in the frame that it's inside, and one that isn't in the legend as `?`. Its first line gives the exact time and value. Its sketch stops, with `…`, at ten more notifications than were expected.
-- If a check finds both a wrong request and a wrong output, it reports the request, since that decides which replies were sent. Of several wrong requests, it reports the first in the list.
+- If a check finds both a wrong request and a wrong output, it reports the request, since that decides which replies were sent. Of several wrong requests, it reports the first in the list. A check that stops early only judges what it has seen, so a request or an earlier case that would have gone wrong later isn't blamed.
 - A reply that's drawn in the frame of its request's cancel is still sent. If it's too late by then, it changes nothing, and doesn't fail the check. No reply can be drawn after the `!`, since nothing follows one in any timeline.

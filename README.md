@@ -183,6 +183,11 @@ test "only a pause in the typing starts a search" {
 
 A `hot` timeline plays once from time zero, and a `cold` one starts afresh for each subscriber. `check_all` checks several subscribers in one run. Within a frame, timers go off first. Then subscribers come in the order of their cases, hot inputs send in the order that they were made, requests get their replies, oldest first, and subscribers leave. A check goes on until no timer is left, so end an endless stream's timeline with `!`. A mismatch gives the first difference, and draws both timelines.
 
+A check that's bound to fail may stop sooner. Past the last thing that's drawn, it stops advancing the clock once a subscriber has had more notifications than its sketch can draw, which is ten more than you expected, or once more requests have started than you listed. It reports what it has seen by then, with a wrong request first. Two kinds of stream can still make a check slow, or fill memory:
+
+- **One that grows unheard,** as it may behind a filter. Give `Bench.new` a small `overtime`, such as 10. That's how many times a check may advance the clock past the last thing that's drawn, and it's 10,000 by default.
+- **One that grows before the timelines end.** Have its subscriber leave early with `!`, or shorten the timelines, including those of hot inputs, other cases and requests.
+
 The bench also plays the server. List the requests that you expect, in the order that they start, each with its value and a timeline whose events are the replies to send. This tests the search in the loop above:
 
 ```stet
@@ -233,6 +238,6 @@ Each of these panics: the wrong kind of answer, a negative wait or count, an int
 - Every operator, sharing, requests' orders and replies, and the order of simultaneous events are compared, on random networks, with a model that has no timers or queues (tests/model.tests). Its ticks run from a microsecond to a century.
 - Random networks also check that more subscribers to a share run no more steps, that each request gets a start and then its ending or one cancel, that sleeping until `next_due()` misses nothing (tests/rules.tests), and that after each call the engine holds just what its live subscriptions need (core/engine.tests).
 - Random loops check that finished rounds are freed, and a queue of requests that nothing is kept of those that are over (core/engine.tests).
-- The bench is tried on random drawings, where any one slip in any case has to be blamed on that case, and a mismatch has to draw what was really sent (tests/drawings.tests).
+- The bench is tried on random drawings, where any one slip in any case has to be blamed on that case, and a mismatch has to draw what was really sent. Random checks also have to stop the clock in just the right frame, and stopping early must never change whether one passes (tests/drawings.tests).
 - test/scale.stet runs networks of 200,000 operators, subscribers, rounds or requests, each within 10 seconds.
 - test/bursts.stet checks that repeated bursts of subscribers and requests don't keep adding to a network's memory.

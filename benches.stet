@@ -61,7 +61,8 @@ StillRunning is Shown {
 }
 
 // A check goes on past the end of its timelines until no timer is left, so that nothing is sent
-// unseen. `overtime` is how many times it may advance the clock for that.
+// unseen. `overtime` is how many times it may advance the clock for that. It stops sooner, and
+// fails, once a subscriber has had more than its sketch can draw, or an extra request has started.
 pub fn Bench.new(take notation: Notation<V, E>, overtime: Size = 10_000) -> Bench<V, E, Tag> {
   Bench { notation, overtime, network: Network.new(), feeds: [] }
 }
@@ -193,6 +194,26 @@ fn Server.carry_out(edit self, orders: [Order<V>]) {
   }
 }
 
+// What each case's subscriber has had so far, and whether any has had more than a sketch can draw.
+data Audience<V: Owned + Copy, E: Owned + Copy> {
+  received: List<List<Notification<V, E>>>,
+  has_too_much_to_draw: Bool = false,
+}
+
+fn Audience.record(
+  edit self,
+  case: Size,
+  take notifications: List<Notification<V, E>>,
+  expected: [Timeline<V, E>],
+) {
+  @received[case].append(notifications)
+  if @received[case].size > most_to_draw(expected[case]) { @has_too_much_to_draw = true }
+}
+
+fn most_to_draw<V, E>(expected: Timeline<V, E>) -> Size {
+  expected.notifications.size + surplus_to_draw
+}
+
 fn Bench.play(
   self,
   cases: [(Stream<V, E, Tag>, Str)],
@@ -203,7 +224,7 @@ fn Bench.play(
   claim result.received.size == cases.size
 
   var network = copy @network, subscribers = Map<Size, Subscriber>(), server = Server<V> {}
-  var received = List.filled(cases.size, List<Notification<V, E>>())
+  var audience = Audience<V, E> { received: List.filled(cases.size, []) }
   for cue in @cues_for(expected, served) {
     advance(edit network, cue.at, steps)
     match cue.act {
@@ -216,7 +237,7 @@ fn Bench.play(
         server.carry_out(network.collect_orders())
         if server.numbers.get(request) is some(number) { network.reply_event(number, event, steps) }
       }
-      :unsubscribe(case) => received[case] = network.unsubscribe(subscribers[case])
+      :unsubscribe(case) => audience.record(case, network.unsubscribe(subscribers[case]), expected)
     }
   }
 
@@ -224,12 +245,27 @@ fn Bench.play(
   last_orders = served.filter_map(timeline => timeline.unsubscribes else timeline.subscribes)
   last_expected = (last_sends + last_orders).max()
   if last_expected is some(time) and time > network.now { advance(edit network, time, steps) }
-  for _ in 0..@overtime { advance(edit network, network.next_due() else break, steps) }
 
-  for case in 0..cases.size { received[case].append(network.collect(subscribers[case])) }
-  server.carry_out(network.collect_orders())
+  case_of = Map.of_pairs(subscribers.map((case, subscriber) => (subscriber, case)))
+  var overtime_left = @overtime
+  loop {
+    decreases overtime_left
+
+    for subscriber in network.notified() {
+      audience.record(case_of[subscriber], network.collect(subscriber), expected)
+    }
+
+    server.carry_out(network.collect_orders())
+
+    // Either of these fails the check whatever follows, and a stream may grow with every advance.
+    if audience.has_too_much_to_draw or server.requests.size > served.size { break }
+    if overtime_left == 0 { break }
+    advance(edit network, network.next_due() else break, steps)
+    overtime_left -= 1
+  }
+
   Outcome {
-    received,
+    received: audience.received,
     requests: server.requests.values(),
     is_still_running: network.next_due() is not none,
   }
@@ -279,7 +315,7 @@ fn Bench.compare(self, case: Size, expected: Timeline<V, E>, actual: [Notificati
   while index < min(wanted.size, actual.size) and wanted[index] == actual[index] { index += 1 }
 
   // A sketch that's cut short leaves out the !, or the frames before that would look empty.
-  drawn = actual.first_items(wanted.size + surplus_to_draw)
+  drawn = actual.first_items(most_to_draw(expected))
   is_cut = drawn.size < actual.size
   unsubscribes = if is_cut { none } else { expected.unsubscribes }
   sketch = @notation.sketch(Timeline { ..expected, notifications: drawn, unsubscribes })
