@@ -20,11 +20,16 @@ fn search_for(query: Str) -> Texts {
   Texts.request(query).timeout(1s, :slow).retry([50ms]).recover(apology)
 }
 
-fn main() {
-  var network = Network<Text, Problem, Step>.new(), outside = Outside {}
+fn results(typed: Texts) -> Texts {
+  typed.map(:trim).debounce(300ms).filter_changes(:differs).switch_map(:search)
+}
+
+fn main() { run(results, Outside {}) }
+
+fn run(build: fn(Texts) -> Texts, take outside: Outside) {
+  var network = Network<Text, Problem, Step>.new()
   box = network.input()
-  queries = box.stream().map(:trim).debounce(300ms).filter_changes(:differs)
-  screen = network.subscribe(queries.switch_map(:search), steps)
+  screen = network.subscribe(build(box.stream()), steps)
 
   while outside.wait(network.next_due()) is some((time, news)) {
     network.advance_to(time, steps)
