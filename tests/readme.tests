@@ -1,6 +1,7 @@
 // Runs README.md's whole loop, which people copy, with only its stream changed.
 
-import reactive { Answer, Network, Order, Stream }
+import random { Rng }
+import reactive { Answer, Network, Order, Stream, Subscriber }
 
 type Problem = offline | slow
 type Step = search
@@ -84,6 +85,89 @@ test "closing cancels an open search" {
 test "what falls due just as I close is still shown" {
   expect played(_ => Texts.interval(1s, "tick"), [(1s, :closed)]).log
     == ["wait", "next(tick) at 1s"]
+}
+
+// The same news goes to a second network, which is never collected from. Whatever that holds at
+// some point is what the loop should have dealt with by then.
+test "whenever the loop waits or ends, it has dealt with every order and notification" (seed: u64) {
+  var rng = random.new(seed), twin = Network<Text, Problem, Step>.new()
+  box = twin.input()
+  screen = twin.subscribe(random_stream(seed, box.stream()), steps)
+  var all_news = List<(Duration, News)>(), owed: List<Deeds> = [held_by(twin, screen)]
+  while twin.is_subscribed(screen) {
+    time = twin.now + rng.below(5) * 100ms
+    twin.advance_to(min(time, twin.next_due() else time), steps)
+    news = random_news(edit rng)
+    if news is :typed(text) { twin.push(box, text, steps) }
+    if news is :lost(number) { twin.reply_event(number, :error(:offline), steps) }
+    if news is :found(number, text) and twin.reply(number, text, steps) {
+      twin.reply_event(number, :complete, steps)
+    }
+
+    var deeds = held_by(twin, screen)
+    if news is :closed {
+      twin.unsubscribe(screen)
+      deeds.orders = held_by(twin, screen).orders
+    }
+
+    all_news.push((twin.now, news))
+    owed.push(deeds)
+  }
+
+  log = played(typed => random_stream(seed, typed), all_news).log
+  var done = List<Deeds>()
+  for index, entry in log {
+    if entry == "wait" { done.push(deeds_in(log[..index])) }
+  }
+
+  expect done + [deeds_in(log)] == owed
+}
+
+data Deeds { orders: List<Text>, shown: List<Text> }
+
+fn held_by(take network: Network<Text, Problem, Step>, screen: Subscriber) -> Deeds {
+  var queries = Map<Int, Text>()
+  orders = network.collect_orders().map(order => {
+    :start(query) = order.action else return "cancel {queries[order.number]}"
+    queries[order.number] = query
+    "start {query}"
+  })
+
+  Deeds { orders, shown: network.collect(screen).map(notification => "{notification}") }
+}
+
+fn deeds_in(log: [Text]) -> Deeds {
+  Deeds {
+    orders: log.filter(entry => entry.starts_with("start ") or entry.starts_with("cancel ")),
+    shown: log.filter(entry => entry.contains(" at ")),
+  }
+}
+
+fn random_stream(seed: u64, typed: Texts) -> Texts {
+  var rng = random.new(seed)
+  parts = [
+    typed,
+    search_box(typed),
+    typed.start_with("first").switch_map(:search),
+    Texts.request("load"),
+    Texts.of(["ready"]),
+    Texts.failed(:offline),
+    Texts.interval(100ms, "tick"),
+  ]
+
+  merged = Texts.merge(List.filled_by(rng.below(4), _ => parts[rng.below(parts.size)]))
+  if rng.below(3) == 0 { merged.take_first(1 + rng.below(3)) } else { merged }
+}
+
+// Requests have small numbers, so a reply often finds one that's open.
+fn random_news(edit rng: Rng) -> News {
+  match rng.below(12) {
+    0 => :closed
+    1..=3 => :typed("query {rng.below(100)}")
+    4..=6 => :found(rng.below(12), "results")
+    7..=8 => :lost(rng.below(12))
+    else => :none_yet
+  }
 }
 
 fn played(build: fn(Texts) -> Texts, news: [(Duration, News)]) -> FakeWorld {
