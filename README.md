@@ -120,7 +120,18 @@ fn run() {
   box = network.input()
   screen = network.subscribe(box.stream().debounce(300ms).switch_map(:search), steps)
   started = Clock.monotonic()
-  while network.is_subscribed(screen) {
+  loop {
+    for Order { number, action, .. } in network.collect_orders() {
+      match action {
+        :start(query) => Outside.start_search(number, query)
+        :cancel => Outside.cancel_search(number)
+      }
+    }
+
+    for notification in network.collect(screen) { Console.print("{notification}") }
+
+    // Only end or wait here, when every order and notification has been dealt with.
+    if not network.is_subscribed(screen) { break }
     news = Outside.wait(network.next_due().map(due => max(due - (Clock.monotonic() - started), 0s)))
     network.advance_to(Clock.monotonic() - started, steps)
     match news {
@@ -131,17 +142,10 @@ fn run() {
       }
       :lost(number) => network.reply_event(number, :error(:offline), steps)
       :none_yet => {}
-      :closed => network.unsubscribe(screen)
-    }
-
-    for Order { number, action, .. } in network.collect_orders() {
-      match action {
-        :start(query) => Outside.start_search(number, query)
-        :cancel => Outside.cancel_search(number)
+      :closed => {
+        for notification in network.unsubscribe(screen) { Console.print("{notification}") }
       }
     }
-
-    for notification in network.collect(screen) { Console.print("{notification}") }
   }
 }
 ```
@@ -239,5 +243,6 @@ Each of these panics: the wrong kind of answer, a negative wait or count, an int
 - Random networks also check that more subscribers to a share run no more steps, that each request gets a start and then its ending or one cancel, that sleeping until `next_due()` misses nothing (tests/rules.tests), and that after each call the engine holds just what its live subscriptions need (core/engine.tests).
 - Random loops check that finished rounds are freed, and a queue of requests that nothing is kept of those that are over (core/engine.tests).
 - The bench is tried on random drawings, where any one slip in any case has to be blamed on that case, and a mismatch has to draw what was really sent. Random checks also have to stop the clock in just the right frame, and stopping early must never change whether one passes (tests/drawings.tests).
+- The whole loop above is run on random streams and news, and has to carry out every order and show every notification before it waits or ends (tests/readme.tests).
 - test/scale.stet runs networks of 200,000 operators, subscribers, rounds or requests, each within 10 seconds.
 - test/bursts.stet checks that repeated bursts of subscribers and requests don't keep adding to a network's memory.

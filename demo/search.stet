@@ -1,7 +1,7 @@
 // A search box that calls a server. It waits for a pause in the typing before it searches, and
 // abandons a search when a newer one begins. A search that's slow or fails is tried once more.
 
-import reactive { Answer, Event, Network, Order, Stream }
+import reactive { Answer, Event, Network, Notification, Order, Stream }
 
 type Problem = offline | slow
 type Step = trim | differs | search
@@ -31,16 +31,7 @@ fn run(build: fn(Texts) -> Texts, take outside: Outside) {
   box = network.input()
   screen = network.subscribe(build(box.stream()), steps)
 
-  while outside.wait(network.next_due()) is some((time, news)) {
-    network.advance_to(time, steps)
-    match news {
-      :none_yet => {}
-      :typed(text) => network.push(box, text, steps)
-      :replied(number, event) => if not network.reply_event(number, event, steps) {
-        Log.line("{time}: too late for request {number}")
-      }
-    }
-
+  loop {
     for Order { at, number, action } in network.collect_orders() {
       match action {
         :start(query) => {
@@ -51,8 +42,20 @@ fn run(build: fn(Texts) -> Texts, take outside: Outside) {
       }
     }
 
-    for notification in network.collect(screen) {
-      if notification.event is :next(line) { Console.print("{notification.at}: {line}") }
+    for Notification { at, event } in network.collect(screen) {
+      Console.print(if event is :next(line) { "{at}: {line}" } else { "{at}: {event}" })
+    }
+
+    // Only end or wait here, when every order and notification has been dealt with.
+    if not network.is_subscribed(screen) { break }
+    (time, news) = outside.wait(network.next_due()) else break
+    network.advance_to(time, steps)
+    match news {
+      :none_yet => {}
+      :typed(text) => network.push(box, text, steps)
+      :replied(number, event) => if not network.reply_event(number, event, steps) {
+        Log.line("{time}: too late for request {number}")
+      }
     }
   }
 }

@@ -25,7 +25,18 @@ fn run(build: fn(Texts) -> Texts) {
   box = network.input()
   screen = network.subscribe(build(box.stream()), steps)
   started = Clock.monotonic()
-  while network.is_subscribed(screen) {
+  loop {
+    for Order { number, action, .. } in network.collect_orders() {
+      match action {
+        :start(query) => Outside.start_search(number, query)
+        :cancel => Outside.cancel_search(number)
+      }
+    }
+
+    for notification in network.collect(screen) { Console.print("{notification}") }
+
+    // Only end or wait here, when every order and notification has been dealt with.
+    if not network.is_subscribed(screen) { break }
     news = Outside.wait(network.next_due().map(due => max(due - (Clock.monotonic() - started), 0s)))
     network.advance_to(Clock.monotonic() - started, steps)
     match news {
@@ -36,17 +47,10 @@ fn run(build: fn(Texts) -> Texts) {
       }
       :lost(number) => network.reply_event(number, :error(:offline), steps)
       :none_yet => {}
-      :closed => network.unsubscribe(screen)
-    }
-
-    for Order { number, action, .. } in network.collect_orders() {
-      match action {
-        :start(query) => Outside.start_search(number, query)
-        :cancel => Outside.cancel_search(number)
+      :closed => {
+        for notification in network.unsubscribe(screen) { Console.print("{notification}") }
       }
     }
-
-    for notification in network.collect(screen) { Console.print("{notification}") }
   }
 }
 
