@@ -245,4 +245,5 @@ Each of these panics: the wrong kind of answer, a negative wait or count, an int
 - The bench is tried on random drawings, where any one slip in any case has to be blamed on that case, and a mismatch has to draw what was really sent. Random checks also have to stop the clock in just the right frame, and stopping early must never change whether one passes (tests/drawings.tests).
 - The whole loop above is run on random streams and news, and has to carry out every order and show every notification before it waits or ends (tests/readme.tests).
 - test/scale.stet runs networks of 200,000 operators, subscribers, rounds or requests, each within 10 seconds.
+- test/memory.stet hands a text of 100 KB to 10,000 listeners that don't keep it, from inputs and shares, within 100 MB.
 - test/bursts.stet checks that repeated bursts of subscribers and requests don't keep adding to a network's memory.

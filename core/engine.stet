@@ -48,7 +48,8 @@ type Target = subscriber(Subscriber) | share(Size) | node(NodeId, Size)
 
 type Work<V: Owned + Copy, E: Owned + Copy, Tag: Owned + Copy> =
   | start(Stream<V, E, Tag>, Target)
-  | send(NodeId, Event<V, E>)  // The node is the sender.
+  | send(NodeId, Event<V, E>)              // The node is the sender.
+  | hand_out(NodeId, Frozen<Event<V, E>>)  // Likewise, for one of many listeners.
   | wake(NodeId)
 
 type InputState<V: Owned + Copy, E: Owned + Copy> {
@@ -220,6 +221,7 @@ fn Engine.finish_work(edit self, now: Time, steps: Steps<V, E, Tag>) {
     match take work {
       :start(stream, target) => @start(stream, target, now)
       :send(sender, event) => @send(sender, event, now, steps)
+      :hand_out(listener, event) => @send(listener, event.into_owned(), now, steps)
       :wake(id) => @wake(id, now)
     }
   }
@@ -243,13 +245,21 @@ fn Engine.next_share_to_start(edit self) -> Work<V, E, Tag>? {
   none
 }
 
-// Sends an event from each listener, oldest first. One that joins meanwhile doesn't get it.
+// Sends an event from each listener, oldest first. One that joins meanwhile doesn't get it. They
+// all share one copy until their turns come, since the event may be large.
 fn broadcast<V: Owned + Copy, E: Owned + Copy, Tag: Owned + Copy>(
   edit work: List<Work<V, E, Tag>>,
   listeners: SortedSet<NodeId>,
-  event: Event<V, E>,
+  take event: Event<V, E>,
 ) {
-  for listener in listeners.iter().descending() { work.push(:send(listener, event)) }
+  // The usual case needs no allocation.
+  if listeners.size() == 1 and listeners.first() is some(only) {
+    work.push(:send(only, event))
+    return
+  }
+
+  frozen = Frozen.of(event)
+  for listener in listeners.iter().descending() { work.push(:hand_out(listener, frozen)) }
 }
 
 // Starts a stream's last operator, and leaves its upstreams as work to do.
