@@ -80,3 +80,14 @@ test "an inner stream that recovers doesn't end the switch" {
   reply = bench.cold("-#").recover(Numbers.of([0]))
   bench.check(bench.hot("1--2--|").switch_map(:offset(reply)), "-1--2-|", steps)
 }
+
+test "a loop with no wait runs to its end before the next stream of a merge starts" {
+  merged = Numbers.merge([countdown(3), Numbers.of([9]), countdown(2)])
+  expect new_bench()
+    .check(merged, "(321921|)", (_, values) => :stream(countdown(values[0]))) succeeds
+}
+
+fn countdown(from: Int) -> Numbers {
+  if from == 0 { return Numbers.empty() }
+  Numbers.timer(0s, from - 1).switch_map(:sum).start_with(from)
+}
