@@ -1,27 +1,47 @@
 // Runs long loops that never wait, checks what they send, and prints how long each took.
 
+import random
 import reactive { Answer, Network, Notification, Stream }
 
 const round_count = 200_000
 
 // The ways for one round to lead to the next at once.
-type Link = timer | single_value
+type Link =
+  | queue
+  | first_of_many
+  | mapped_value
+  | merge_with_more
+  | fallback
+  | unused_fallback
+  | retry
+  | timer
+  | single_value
 
-type Step = count_down(Link)
+type Step = same | count_down(List<Link>)
 type Numbers = Stream<Int, Text, Step>
 
 fn steps(step: Step, values: [Int]) -> Answer<Int, Text, Step> {
   match step {
-    :count_down(link) => :stream(countdown(values[0], link))
+    :same => :value(values[0])
+    :count_down(links) => :stream(countdown(values[0], links))
   }
 }
 
-fn countdown(from: Int, link: Link) -> Numbers {
+// The rounds take turns among the links.
+fn countdown(from: Int, links: [Link]) -> Numbers {
   if from == 0 { return Numbers.empty() }
-  again = Step.count_down(link)
-  rest = match link {
+  next = Numbers.of([from - 1])
+  again = Step.count_down(links)
+  rest = match links[from % links.size] {
+    :queue => next.queue_map(again, 1)
+    :first_of_many => Numbers.of([from - 1, 0]).take_first(1).switch_map(again)
+    :mapped_value => next.map(:same).switch_map(again)
+    :merge_with_more => Numbers.merge([next.switch_map(again), Numbers.empty()])
+    :fallback => Numbers.failed("missed").recover(next.switch_map(again))
+    :unused_fallback => next.switch_map(again).recover(Numbers.empty())
+    :retry => next.switch_map(again).retry([1s])
     :timer => Numbers.timer(0s, from - 1).switch_map(again)
-    :single_value => Numbers.of([from - 1]).switch_map(again)
+    :single_value => next.switch_map(again)
   }
 
   rest.start_with(from)
@@ -53,5 +73,11 @@ fn time(name: Str, stream: Numbers) {
 }
 
 fn main() {
-  for link in Link.all { time(link.name, countdown(round_count, link)) }
+  for link in Link.all { time(link.name, countdown(round_count, [link])) }
+
+  var rng = random.new(1)
+  for _ in 0..10 {
+    links = List.filled_by(4, _ => Link.all[rng.below(Link.all.size)])
+    time("{links}", countdown(round_count, links))
+  }
 }
