@@ -17,6 +17,7 @@
 14. Until its upstream completes, a throttle sends the same values, at the same times, as if it never would.
 15. Stopping a check early only ever shortens one that fails. It passes exactly when it would have if it had run on.
 16. While an input or a share hands out a value or an error, the memory needed doesn't grow with its size times the number of listeners that don't keep it, whatever my types are. Each share that it's partway through holds one copy.
+17. A loop with no wait takes time in step with its rounds, though it may hold memory for each until the call returns. README.md says which loops still slow down.
 
 ## Other rules
 - Throttled values stay a window apart even at completion, since a throttle may be guarding a rate limit. With a trailing throttle of 100, "a" at 0, "b" at 110 and completion at 120, I hear "a" at 100, and "b" and completion at 200.

@@ -89,7 +89,9 @@ The sources are `Stream.of(values)`, `empty()`, `failed(error)`, `silent()`, `ti
 - `queue_map` abandons nothing. Other values wait in order, and when an inner stream completes, the next one's step runs and its stream starts at once. It completes when its upstream has and nothing runs or waits. Any error fails it, stops the rest and drops what waits, so put `retry` or `recover` on the inner stream. With a limit of 1, it sends saves one after another.
 - `timeout` counts from its start, and then from each value. It stops its upstream when it fails.
 - A value doesn't refill `retry`'s waits. When none is left, the error goes through.
-- To poll or retry without end, wait and then switch to the same stream again, as in `request.recover(Texts.timer(1s, "").switch_map(:retry))`. With no wait, the call may never return. A `merge`, `start_with`, `switch_map`, `queue_map` or `recover` is dropped once it's only passing one stream on, so finished rounds cost nothing. Any other operator around the next round stays, including `timeout` and `retry`, as does a `recover` that hasn't been used, so put those outside the loop.
+- To poll or retry without end, wait and then switch to the same stream again, as in `request.recover(Texts.timer(1s, "").switch_map(:retry))`. A `merge`, `start_with`, `switch_map`, `queue_map` or `recover` is dropped once it's only passing one stream on, so finished rounds cost nothing. Any other operator around the next round stays, including `timeout` and `retry`, as does a `recover` that hasn't been used, so put those outside the loop.
+- A loop with no wait, such as paging through a cache, runs all its rounds in one call. Its time grows in step with its rounds, and it holds memory for each until the call returns. One that never ends isn't cut off, so the call never returns, and fills memory.
+- A loop still slows down with every round, whether or not it waits, if its rounds send values and each puts the next through `map`, `filter`, `filter_changes`, `scan`, `take_first`, `debounce`, `throttle`, `delay`, `timeout` or `combine_latest`, or makes it the upstream of a `switch_map` or `queue_map`. Each value then goes through that operator once for every earlier round. Apply it to the whole loop instead, or just to the round's own work.
 - A shared stream may only switch to, or queue, shared streams that were made before it, or the call panics. So no stream can feed itself.
 
 ## Requests
@@ -245,5 +247,6 @@ Each of these panics: the wrong kind of answer, a negative wait or count, an int
 - The bench is tried on random drawings, where any one slip in any case has to be blamed on that case, and a mismatch has to draw what was really sent. Random checks also have to stop the clock in just the right frame, and stopping early must never change whether one passes (tests/drawings.tests).
 - The whole loop above is run on random streams and news, and has to carry out every order and show every notification before it waits or ends (tests/readme.tests).
 - test/scale.stet runs networks of 200,000 operators, subscribers, rounds or requests, each within 10 seconds.
+- test/loops.stet runs loops of 200,000 rounds with no wait, through switches, queues, merges, fallbacks and retries, each within 10 seconds.
 - test/memory.stet hands a text of 100 KB to 10,000 listeners that don't keep it, from inputs and shares, within 100 MB.
 - test/bursts.stet checks that repeated bursts of subscribers and requests don't keep adding to a network's memory.

@@ -31,6 +31,7 @@ fn share_rank(share: Size) -> Rank { -share }
 type Node<V: Owned + Copy, E: Owned + Copy, Tag: Owned + Copy> {
   operator: Operator<V, E, Tag>,
   target: Target,
+  value_target: Target,  // The first target downstream that does more with a value than pass it on.
   rank: Rank,
   upstreams: List<NodeId> = [],  // By slot. Some may have stopped.
   alarm: Alarm? = none,
@@ -274,6 +275,7 @@ fn Engine.start(edit self, stream: Stream<V, E, Tag>, target: Target, now: Time)
   id = @next_id
   @next_id += 1
   rank = @rank_of(target)
+  value_target = @value_target_for(target)
   match target {
     :subscriber(subscriber) => @roots[subscriber] = id
     :share(share) => @shares[share].root = id
@@ -290,7 +292,7 @@ fn Engine.start(edit self, stream: Stream<V, E, Tag>, target: Target, now: Time)
   var operator = stream.plan.operator
   operator.start(now)
   if operator.due() is not none { @work.push(:wake(id)) }
-  @nodes[id] = Node { operator, target, rank }
+  @nodes[id] = Node { operator, target, value_target, rank }
   if stream.plan.operator is :input(input) { @listen_to_input(id, input) }
   if stream.plan.operator is :shared(share) { @listen_to_share(id, rank, share) }
   if stream.plan.operator is :request(value) { @requests.start(id, value, now) }
@@ -327,6 +329,16 @@ fn Engine.rank_of(self, target: Target) -> Rank {
     :share(share) => share_rank(share)
     :node(downstream, _) => @nodes[downstream].rank
   }
+}
+
+// Values skip the operators that would only pass them on. A loop with no wait leaves some of those
+// in every round, since none can be dropped until the last round has started. The answer holds for
+// as long as the node runs, because a slot that uses its values is never moved or dropped while
+// it's fed.
+fn Engine.value_target_for(self, target: Target) -> Target {
+  :node(downstream, slot) = target else return target
+  node = @nodes[downstream]
+  if node.operator.passes_values_from(slot) { node.value_target } else { target }
 }
 
 fn Engine.listen_to_input(edit self, id: NodeId, input: Size) {
@@ -386,7 +398,8 @@ fn Engine.send(
   claim if not (old @nodes).has(sender) { identical(self, old self) }
   claim @revives_nothing(old self)
 
-  target = @nodes.get(sender)?.target else return
+  node = @nodes.get(sender) else return
+  target = if event.is_ending() { node.target } else { node.value_target }
   if event.is_ending() { @stop(sender) }
 
   match target {

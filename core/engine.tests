@@ -24,6 +24,7 @@ test "the engine keeps just what its live subscriptions need" (seed: u64) {
       check_listeners(engine)
       check_requests(engine)
       check_queues(engine)
+      check_value_targets(engine)
       check_alarms(engine, run.network.now.micros())
     }
   }
@@ -181,6 +182,13 @@ fn check_requests(engine: NumberEngine) {
 fn check_queues(engine: NumberEngine) {
   for id in nodes_where(engine, node => node.operator is :queue(_, _)) {
     expect engine.nodes[id].upstreams[inner_slot..].all(inner => engine.nodes.has(inner))
+  }
+}
+
+// A node's values still go where they would if it had only just started.
+fn check_value_targets(engine: NumberEngine) {
+  for _, node in engine.nodes {
+    expect node.value_target == engine.value_target_for(node.target)
   }
 }
 

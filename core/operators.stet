@@ -97,6 +97,16 @@ internal fn Operator.only_relays(self) -> Bool {
   }
 }
 
+// Whether it does nothing with any value from this slot but pass it on. An ending may still matter.
+internal fn Operator.passes_values_from(self, slot: Size) -> Bool {
+  match self {
+    :merge(_) | :recover(_) | :retry(_) => true
+    :switch(_) => slot == inner_slot
+    :queue(_, _) => slot >= inner_slot
+    else => false
+  }
+}
+
 internal fn Operator.on_alarm(edit self, now: Time) -> Reaction<V, E, Tag> {
   proved require @due() is some(due) and due <= now
 
@@ -157,6 +167,11 @@ internal fn Operator.on_event(
   claim if (old self).only_relays()
       and (slot == inner_slot or old self is not :switch(_) | :queue(_, _)) {
     result is :send(sent) and identical(sent, old event)
+  }
+
+  // A value that's only passed on changes nothing, so the engine can have it skip the operator.
+  claim if (old self).passes_values_from(slot) and old event is :next(_) {
+    result is :send(sent) and identical(sent, old event) and identical(self, old self)
   }
 
   // A queue only has as many slots for inner streams as its limit allows.
