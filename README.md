@@ -219,8 +219,8 @@ The proofs are for calls that return, and for the value, error and tag types tha
 - **A switch cuts off the old inner stream before it starts the new one,** and what that stream had left to send is dropped. That each new value brings this about, and that an old stream can't start late, are only tested.
 - **No request starts twice, and none is cancelled twice or without a start.** That a stopped request is cancelled, and that one you've ended isn't, are only partly proved. It's only tested that an unsubscription, a switch or a timeout reaches the request to stop it, and that your completion or error closes it. So is what `collect_orders` gives you: each start and cancel, with its value and time, in order.
 - **`reply_event` says whether the request was open, and changes nothing if it wasn't.** That the reply reaches the request's stream is only tested.
-
-That everything upstream of a stopped stream stops too, and is freed, is only tested.
+- **When an operator stops, so does everything that feeds it,** as far as an input or a share. That their timers and memory are freed is only tested.
+- **A value only skips operators that would have passed it on and done nothing else.** The proof is about the destination that the engine keeps for each operator's values. That they're sent there, and that this keeps a loop fast, are only tested.
 
 ### Single operators
 These are proved of each operator by itself. It's only tested that it gets the waits or the limit that you asked for, that it's given each event and woken on time, and that what it sends is passed on at once.
@@ -238,7 +238,7 @@ These are proved of each operator by itself. It's only tested that it gets the w
 - **The check on a script accepts it exactly when its times are in order from 0s, and nothing follows an ending.** That `Stream.script` applies that check is only tested.
 
 ## What's checked as it runs
-Each of these panics: the wrong kind of answer, a negative wait or count, an interval or timeout of 0s, a limit below 1, a share that switches to or queues one that isn't older, and a throttle that's given an earlier time than before or is closed at the wrong one. So does an operator whose upstreams start out of order, which the proof of switching relies on. Only a bug in the package could cause those last two.
+Each of these panics: the wrong kind of answer, a negative wait or count, an interval or timeout of 0s, a limit below 1, a share that switches to or queues one that isn't older, and a throttle that's given an earlier time than before or is closed at the wrong one. So does an operator whose upstreams start out of order, and one that's about to be dropped while it has a second upstream or still uses its values. The proofs of switching, stopping and skipping rely on those two checks. Only a bug in the package could cause the last three panics.
 
 ## What's only tested
 - Every operator, sharing, requests' orders and replies, and the order of simultaneous events are compared, on random networks, with a model that has no timers or queues (tests/model.tests). Its ticks run from a microsecond to a century.

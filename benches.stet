@@ -157,6 +157,15 @@ spec fn Request.is_as_drawn<V: Equal, E>(self, value: V, timeline: Timeline<V, E
     and @cancelled == timeline.unsubscribes
 }
 
+spec fn has_surplus<V, E>(
+  received: [List<Notification<V, E>>],
+  expected: [Timeline<V, E>],
+) -> Bool {
+  any case, heard in received {
+    expected.get(case) is some(timeline) and heard.size > timeline.notifications.size
+  }
+}
+
 // Reads the timeline of each case, or of each request.
 fn read_all<V: Owned + Copy + Equal, E: Owned + Copy + Equal, T>(
   notation: Notation<V, E>,
@@ -175,6 +184,7 @@ data Outcome<V, E> {
   received: List<List<Notification<V, E>>>,
   requests: List<Request<V>>,
   is_still_running: Bool,
+  has_overtime_left: ProofOnly<Bool>,
 }
 
 data Request<V> { value: V, started: Duration, cancelled: Duration? = none }
@@ -206,8 +216,15 @@ fn Audience.record(
   take notifications: List<Notification<V, E>>,
   expected: [Timeline<V, E>],
 ) {
+  claim @received.size == (old @received).size
+  claim if (old self).is_justified(expected) { @is_justified(expected) }
+
   @received[case].append(notifications)
   if @received[case].size > most_to_draw(expected[case]) { @has_too_much_to_draw = true }
+}
+
+spec fn Audience.is_justified(self, expected: [Timeline<V, E>]) -> Bool {
+  if @has_too_much_to_draw { has_surplus(@received, expected) }
 }
 
 fn most_to_draw<V, E>(expected: Timeline<V, E>) -> Size {
@@ -223,9 +240,16 @@ fn Bench.play(
 ) -> Outcome<V, E> {
   claim result.received.size == cases.size
 
+  // It only stops early when it has seen more than was drawn, which nothing later could put right.
+  claim if result.is_still_running and result.has_overtime_left {
+    has_surplus(result.received, expected) or result.requests.size > served.size
+  }
+
   var network = copy @network, subscribers = Map<Size, Subscriber>(), server = Server<V> {}
   var audience = Audience<V, E> { received: List.filled(cases.size, []) }
   for cue in @cues_for(expected, served) {
+    invariant audience.is_justified(expected)
+
     advance(edit network, cue.at, steps)
     match cue.act {
       :subscribe(case) => subscribers[case] = network.subscribe(cases[case].0, steps)
@@ -250,6 +274,7 @@ fn Bench.play(
   var overtime_left = @overtime
   loop {
     decreases overtime_left
+    invariant audience.is_justified(expected)
 
     for subscriber in network.notified() {
       audience.record(case_of[subscriber], network.collect(subscriber), expected)
@@ -268,6 +293,7 @@ fn Bench.play(
     received: audience.received,
     requests: server.requests.values(),
     is_still_running: network.next_due() is not none,
+    has_overtime_left: proof_only(overtime_left > 0),
   }
 }
 

@@ -76,31 +76,44 @@ pub type Engine<V: Owned + Copy, E: Owned + Copy, Tag: Owned + Copy> {
   requests: Requests<V> = Requests.new(),
   work: List<Work<V, E, Tag>> = [],  // The last item is done first. It's empty between calls.
 }
-  // A subscriber is only fed by its root, and only has one while its inbox is open. So nothing is
-  // sent to one that has ended, and none that has ended is kept.
+  // A subscriber is only fed by its root's tree, and only has a root while its inbox is open. So
+  // nothing is sent to one that has ended, and none that has ended is kept.
   claim every id, node in @nodes {
     if node.target is :subscriber(subscriber) { @roots.get(subscriber) == id }
   }
   claim every subscriber, _ in @roots { @inboxes.is_open(subscriber) }
 
-  // A share is only fed by its root, so two copies of its upstream never feed it at once.
+  // A share is only fed by its root's tree, so two copies of its upstream never feed it at once.
   claim every id, node in @nodes {
     if node.target is :share(index) { @shares.get(index)?.root == id }
   }
 
   // A root is started as soon as it's asked for, so none is ever left waiting.
-  claim every work in @work { work is not :start(_, :subscriber(_) | :share(_)) }
+  claim starts_no_root(@work)
 
-  // A node knows of everything that feeds it, so a switch can find all that it has to stop.
+  // A node only runs while the one that it feeds does, and is known to it. So a switch can find all
+  // that it has to stop, and nothing is left to send a value past it.
   claim every id, node in @nodes {
     if node.target is :node(downstream, slot) {
-      downstream < id and if @nodes.get(downstream) is some(fed) { fed.upstreams.get(slot) == id }
+      downstream < id and @nodes.get(downstream) is some(fed) and fed.upstreams.get(slot) == id
+    }
+  }
+  claim upstreams_feed_their_slots(@nodes)
+
+  // A value skips just the operators that would pass it on, even after others have been dropped.
+  claim every _, node in @nodes {
+    if node.target is :node(downstream, slot)
+        and @nodes.get(downstream) is some(fed)
+        and fed.operator.passes_values_from(slot) {
+      node.value_target == fed.value_target
+    } else {
+      node.value_target == node.target
     }
   }
 
   // A node's upstreams started after it did.
   claim every id, node in @nodes {
-    every upstream in node.upstreams { id < upstream }
+    every upstream in node.upstreams { id < upstream < @next_id }
   }
   claim every id, _ in @nodes { id < @next_id }
 
@@ -253,6 +266,8 @@ fn broadcast<V: Owned + Copy, E: Owned + Copy, Tag: Owned + Copy>(
   listeners: SortedSet<NodeId>,
   take event: Event<V, E>,
 ) {
+  claim if starts_no_root(old work) { starts_no_root(work) }
+
   // The usual case needs no allocation.
   if listeners.size() == 1 and listeners.first() is some(only) {
     work.push(:send(only, event))
@@ -304,7 +319,7 @@ fn Engine.start(edit self, stream: Stream<V, E, Tag>, target: Target, now: Time)
 }
 
 // Drops a node that only relays, and puts its last upstream in its place. Otherwise a stream that
-// loops by switching to itself would keep every round, and send each event through them all.
+// loops by switching to itself would keep every round.
 fn Engine.bypass_if_relay(edit self, id: NodeId) {
   claim @revives_nothing(old self)
 
@@ -312,10 +327,32 @@ fn Engine.bypass_if_relay(edit self, id: NodeId) {
   if not relay.operator.only_relays() { return }
 
   // If that upstream has yet to start, this is called again when it does.
-  heir = relay.upstreams.first_where(upstream => @nodes.has(upstream)) else return
+  last_slot = relay.upstreams.find_where(upstream => @nodes.has(upstream)) else return
+  heir = relay.upstreams[last_slot]
+  if not relay.operator.passes_values_from(last_slot)
+      or relay.upstreams.any(other => other != heir and @nodes.has(other)) {
+    panic("a relay has just one upstream left, and passes its values on")
+  }
+
+  // Only the heir feeds the relay, so no other node is left without a downstream.
+  prove @nodes[heir].target == :node(id, last_slot)
+  prove every other, node in @nodes {
+    if node.target is :node(downstream, _) and other != heir { downstream != id }
+  }
+
   target = relay.target
   _ = @nodes.swap_remove(id)
+
+  // Without a step after each edit, this proof is slow and unsteady.
+  prove upstreams_feed_their_slots(@nodes)
+
+  // The heir is in no slot now, so it can be given any target.
+  prove every _, node in @nodes {
+    every upstream in node.upstreams { upstream != heir }
+  }
+
   @nodes[heir].target = target
+  prove upstreams_feed_their_slots(@nodes)
   match target {
     :subscriber(subscriber) => @roots[subscriber] = heir
     :share(share) => @shares[share].root = heir
@@ -373,6 +410,10 @@ fn Engine.stop(edit self, root: NodeId) {
       if node.target is :share(index) { @shares.get(index)?.root == other or doomed.has(other) }
     }
 
+    invariant every other, node in @nodes {
+      if node.target is :node(downstream, _) { @nodes.has(downstream) or doomed.has(other) }
+    }
+
     node = @nodes.swap_remove(id) else continue
     if node.operator is :input(input) { _ = @inputs[input].listeners.remove(id) }
     if node.operator is :request(_) { @requests.stop(id) }
@@ -404,6 +445,7 @@ fn Engine.send(
 
   match target {
     :subscriber(subscriber) => {
+      proof values_reach_open_inboxes(old self, sender)
       if event.is_ending() { _ = @roots.swap_remove(subscriber) }
       @inboxes.deliver(subscriber, Notification { at: now * 1us, event })
     }
@@ -416,16 +458,31 @@ fn Engine.send(
         @free_slot(id, slot)
       }
 
-      reaction = @nodes[id].operator.on_event(slot, event, now, steps)
-      @reset_alarm(id)
-      @carry_out(id, reaction)
+      @react(id, slot, event, now, steps)
     }
   }
+}
+
+// Gives an event to a node's operator, and does what that asks for.
+fn Engine.react(
+  edit self,
+  id: NodeId,
+  slot: Size,
+  take event: Event<V, E>,
+  now: Time,
+  steps: Steps<V, E, Tag>,
+) {
+  claim @revives_nothing(old self)
+
+  reaction = @nodes[id].operator.on_event(slot, event, now, steps)
+  @reset_alarm(id)
+  @carry_out(id, reaction)
 }
 
 // Moves a queue's last inner stream into the slot of one that has ended. So it has a slot for each
 // that's running, and keeps nothing of the rest.
 fn Engine.free_slot(edit self, id: NodeId, slot: Size) {
+  proved require slot >= inner_slot and @nodes.get(id) is some(fed) and fed.operator is :queue(_, _)
   proved require every _, node in @nodes { node.target != :node(id, slot) }
 
   claim @revives_nothing(old self)
@@ -501,11 +558,44 @@ spec fn Engine.revives_nothing(self, before: Engine<V, E, Tag>) -> Bool {
     and every id, _ in @nodes { before.nodes.has(id) or id >= before.next_id }
 }
 
+spec fn upstreams_feed_their_slots<V: Owned + Copy, E: Owned + Copy, Tag: Owned + Copy>(
+  nodes: Map<NodeId, Node<V, E, Tag>>,
+) -> Bool {
+  every id, node in nodes {
+    every slot, upstream in node.upstreams {
+      if nodes.get(upstream) is some(feeder) { feeder.target == :node(id, slot) }
+    }
+  }
+}
+
+spec fn starts_no_root<V: Owned + Copy, E: Owned + Copy, Tag: Owned + Copy>(
+  work: [Work<V, E, Tag>],
+) -> Bool {
+  every item in work { item is not :start(_, :subscriber(_) | :share(_)) }
+}
+
 // Whether a new node can feed this target without displacing a root.
 spec fn Engine.has_room_for(self, target: Target) -> Bool {
   match target {
     :subscriber(subscriber) => @inboxes.is_open(subscriber) and not @roots.has(subscriber)
     :share(index) => @shares.get(index) is some(share) and share.root is none
     :node(_, _) => true
+  }
+}
+
+// Following a node's values downstream to a subscriber leads to its root, so its inbox is open.
+proof fn values_reach_open_inboxes<V: Owned + Copy, E: Owned + Copy, Tag: Owned + Copy>(
+  engine: Engine<V, E, Tag>,
+  id: NodeId,
+) {
+  require engine.nodes.has(id)
+  claim if engine.nodes[id].value_target is :subscriber(subscriber) {
+    engine.inboxes.is_open(subscriber)
+  }
+
+  decreases id
+
+  if engine.nodes[id].target is :node(downstream, _) {
+    values_reach_open_inboxes(engine, downstream)
   }
 }

@@ -128,6 +128,7 @@ internal fn Operator.on_alarm(edit self, now: Time) -> Reaction<V, E, Tag> {
   }
 
   claim @keeps_throttling(old self, result, now)
+  claim @passes_the_same_values(old self)
 
   match edit self {
     :script(script) => :send(script.play_next())
@@ -231,6 +232,7 @@ internal fn Operator.on_event(
   }
 
   claim @keeps_throttling(old self, result, now)
+  claim @passes_the_same_values(old self)
   claim if old self is :request(_) { self is :request(_) }
 
   if edit self is :delay(delay) {
@@ -421,4 +423,8 @@ spec fn Operator.keeps_throttling(
   if before is :throttle(earlier) {
     self is :throttle(later) and later.keeps_its_distance(earlier, reaction.value(), now)
   }
+}
+
+spec fn Operator.passes_the_same_values(self, before: Operator<V, E, Tag>) -> Bool {
+  every slot: Size { @passes_values_from(slot) == before.passes_values_from(slot) }
 }
