@@ -235,6 +235,7 @@ These are proved of each operator by itself. It's only tested that it gets the w
 
 ### Timelines and scripts
 - **A bench's check passes exactly when the run that it recorded matches what you drew:** the same notifications, the same requests with the same starts and cancels, and no timer left. Reading the timelines, playing them and recording the run are only tested.
+- **A check with a timer and overtime left only stops once it has recorded more notifications or requests than you drew.** That running on would never have made it pass, and that it stops as soon as it should, are only tested.
 - **The check on a script accepts it exactly when its times are in order from 0s, and nothing follows an ending.** That `Stream.script` applies that check is only tested.
 
 ## What's checked as it runs
