@@ -83,7 +83,7 @@ The sources are `Stream.of(values)`, `empty()`, `failed(error)`, `silent()`, `ti
 - An error or an unsubscription discards what a debounce or a throttle holds. Completion makes a debounce send it at once.
 - With `:both`, a trailing value opens the next window, so that the spacing holds.
 - A throttled stream ends when its upstream does. On completion, it first sends any value that it holds, without waiting for its window to close, and it leaves no timer. A `:leading` throttle never holds one.
-- The one exception keeps throttled values a window apart. If a throttle holds a value, and sent its last less than a window ago, the held value and the completion come just one window after that last. With `:both`, that's so whenever it holds a value. So keep advancing the clock while you're subscribed.
+- The one exception keeps throttled values a window apart. If a throttle holds a value, and sent its last less than a window ago, the held value and the completion come just one window after that last. With `:both`, that's so whenever it holds a value. With a trailing throttle of 100ms, "a" at 0ms, "b" at 110ms and completion at 120ms, you hear "a" at 100ms, and "b" and completion at 200ms. So keep advancing the clock while you're subscribed.
 - A debounce, throttle or delay of 0s passes everything straight through, and a retry's wait of 0s starts again at once. A negative wait or count, an interval or timeout of 0s, or a limit below 1, panics.
 - `merge`, `combine_latest` and `switch_map` complete once every stream that they listen to has completed. `combine_latest` also does if a stream completes with no value.
 - `queue_map` abandons nothing. Other values wait in order, and when an inner stream completes, the next one's step runs and its stream starts at once. It completes when its upstream has and nothing runs or waits. Any error fails it, stops the rest and drops what waits, so put `retry` or `recover` on the inner stream. With a limit of 1, it sends saves one after another.
@@ -206,7 +206,7 @@ test "a newer search cancels the one before" {
 }
 ```
 
-A missing or extra request, a wrong value, or a start or cancel that isn't as drawn fails the check with `WrongRequest`, which says which one, counting from 0, and how. A check that lists no requests expects none.
+A missing or extra request, a wrong value, or a start or cancel that isn't as drawn fails the check with `WrongRequest`, which says which one, counting from 0, and how. A check that lists no requests expects none. If the output is wrong too, the request is reported, since that decides which replies were sent.
 
 ## What's proved
 The proofs are for calls that return, and for the value, error and tag types that the package itself uses, such as Int and the demos'. Those of the clock and the bench are for a step function that has no effects.
