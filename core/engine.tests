@@ -73,7 +73,7 @@ test "a queue keeps nothing of the requests that are over" {
 }
 
 test "a stream that polls or retries by switching to itself doesn't grow with its rounds" {
-  again = Numbers.timer(1s, 0).switch_map(:sum)
+  again = Numbers.timer(1s, 0).switch_map(:next_round)
   round = each(again.start_with(1), Numbers.failed(:broken).start_with(1).recover(again))
   var network = NumberNetwork.new()
   subscriber = network.subscribe(round, (_, _) => :stream(round))
@@ -103,7 +103,7 @@ test "no loop keeps anything of the rounds that are over" (seed: u64) {
 
 // A stream that does a few things that soon end, and on the way asks for the next round.
 fn random_round(edit rng: Rng) -> Numbers {
-  var round = Numbers.timer(rng.between(1, 3) * 1ms, 0).switch_map(:sum)
+  var round = Numbers.timer(rng.between(1, 3) * 1ms, 0).switch_map(:next_round)
   for _ in 0..rng.below(5) {
     round = match rng.below(4) {
       0 => brief(edit rng, :complete).start_with(0).switch_map(:pick([round]))
@@ -132,7 +132,7 @@ fn brief(edit rng: Rng, ending: NumberEvent) -> Numbers {
 }
 
 fn next_round(round: Numbers, step: Step, values: [Int]) -> Answer<Int, Problem, Step> {
-  if step is :sum { :stream(round) } else { steps(step, values) }
+  if step is :next_round { :stream(round) } else { steps(step, values) }
 }
 
 fn footprint(engine: NumberEngine) -> Int {

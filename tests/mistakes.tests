@@ -23,26 +23,27 @@ fn panic_from_answer(stream: Numbers, answer: Answer<Int, Problem, Step>) -> Tex
 
 test "a map, a scan and a combination refuse any other step's answer" {
   two = Numbers.of([1, 2])
-  stream = each(two.map(:sum), two.scan(0, :sum), Numbers.combine_latest([two], :sum))
+  stream =
+    each(two.map(:improvised), two.scan(0, :improvised), Numbers.combine_latest([two], :improvised))
   expect panic_from_answer(stream, each(Answer<Int, Problem, Step>.keep(true), :stream(two)))
     == "a step for map, scan or combine_latest must answer :value or :error"
 }
 
 test "both filters refuse any other step's answer" {
   two = Numbers.of([1, 2])
-  stream = each(two.filter(:sum), two.filter_changes(:sum))
+  stream = each(two.filter(:improvised), two.filter_changes(:improvised))
   expect panic_from_answer(stream, each(Answer<Int, Problem, Step>.value(1), :stream(two)))
     == "a step for filter or filter_changes must answer :keep or :error"
 }
 
 test "a switch refuses any other step's answer" {
-  stream = Numbers.of([1]).switch_map(:sum)
+  stream = Numbers.of([1]).switch_map(:improvised)
   expect panic_from_answer(stream, each(Answer<Int, Problem, Step>.value(1), :keep(true)))
     == "a step for switch_map must answer :stream or :error"
 }
 
 test "a queueing map refuses any other step's answer" {
-  stream = Numbers.of([1]).queue_map(:sum, 1)
+  stream = Numbers.of([1]).queue_map(:improvised, 1)
   expect panic_from_answer(stream, each(Answer<Int, Problem, Step>.value(1), :keep(true)))
     == "a step for queue_map must answer :stream or :error"
 }
@@ -51,7 +52,7 @@ test "a share's queueing map can't start that share, or a newer one" {
   is_itself = each(true, false)
   message = panic_from(() => {
     var network = NumberNetwork.new()
-    older = network.share(Numbers.of([1]).queue_map(:sum, 2))
+    older = network.share(Numbers.of([1]).queue_map(:improvised, 2))
     newer = network.share(Numbers.silent())
     _ = network.subscribe(older, (_, _) => :stream(if is_itself { older } else { newer }))
   })
@@ -63,7 +64,7 @@ test "a share can't switch to a newer one, even by way of an operator" {
   is_direct = each(true, false)
   message = panic_from(() => {
     var network = NumberNetwork.new()
-    older = network.share(Numbers.of([1]).switch_map(:sum))
+    older = network.share(Numbers.of([1]).switch_map(:improvised))
     newer = network.share(Numbers.silent())
     _ = network.subscribe(older, (_, _) => :stream(if is_direct { newer } else { newer.delay(1s) }))
   })
@@ -94,5 +95,5 @@ test "a retry refuses a negative wait, even one that it might never use" {
 
 test "a queueing map refuses a limit below 1" {
   limit = each(0, -1)
-  expect panic_from(() => { _ = Numbers.silent().queue_map(:sum, limit) }) is not none
+  expect panic_from(() => { _ = Numbers.silent().queue_map(:ask, limit) }) is not none
 }

@@ -16,6 +16,11 @@ pub type Step =
   | offset(Numbers)  // Switches to this stream, with the value added to each of its own.
   // Switches to the stream at the value's position, counting round and round.
   | pick(List<Numbers>)
+  | ask                  // Switches to a request for the value.
+  | count_down(Numbers)  // Switches to the countdown from the value, which ends with this stream.
+  // A test answers these two with a step function of its own.
+  | next_round           // Switches to the loop that it's in, which a tag can't hold.
+  | improvised
 
 pub type Numbers = Stream<Int, Problem, Step>
 pub type NumberNetwork = Network<Int, Problem, Step>
@@ -30,8 +35,17 @@ pub fn steps(step: Step, values: [Int]) -> Answer<Int, Problem, Step> {
     :difference => :value(values[0] - values[1])
     :offset(inner) => :stream(inner.map(:plus(values[0])))
     :pick(inners) => :stream(inners[values[0].floor_mod(inners.size)])
+    :ask => :stream(Numbers.request(values[0]))
+    :count_down(ending) => :stream(countdown(values[0], ending))
+    :next_round | :improvised => panic("the test has to answer this step itself")
     :at_most(limit) => if values.sum() <= limit { :value(values.sum()) } else { :error(:too_big) }
   }
+}
+
+// A loop with no wait. It sends `from` and each number down to 1, and then follows `ending`.
+pub fn countdown(from: Int, ending: Numbers = Numbers.empty()) -> Numbers {
+  if from == 0 { return ending }
+  Numbers.timer(0s, from - 1).switch_map(:count_down(ending)).start_with(from)
 }
 
 pub fn events(notifications: [Notification<Int, Problem>]) -> List<NumberEvent> {

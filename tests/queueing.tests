@@ -56,7 +56,7 @@ test "an error in the outer stream, an inner stream or the step ends it" {
 
   // A value that waits only fails when its turn comes.
   reply = bench.cold("0-|")
-  expect bench.check(bench.hot("(193)").queue_map(:sum, 1), "0-%", (_, values) => {
+  expect bench.check(bench.hot("(193)").queue_map(:improvised, 1), "0-%", (_, values) => {
     if values[0] == 9 { :error(:too_big) } else { :stream(reply) }
   }) succeeds
 }
@@ -72,18 +72,14 @@ test "it keeps to its limit and its order, and leaves no room unused" (seed: u64
   var pushed = 0, started = 0, open = List<Int>()
   limit = rng.between(1, 8)
   input = network.input()
-  _ = network.subscribe(input.stream().queue_map(:sum, limit), steps)
+  _ = network.subscribe(input.stream().queue_map(:ask, limit), steps)
   for _ in 0..200 {
     if open.is_empty() or rng.below(2) == 0 {
-      network.push(input, pushed, (_, values) => :stream(Numbers.request(values[0])))
+      network.push(input, pushed, steps)
       pushed += 1
     } else {
       number = open.swap_remove(rng.below(open.size))
-      expect network.reply_event(
-        number,
-        :complete,
-        (_, values) => :stream(Numbers.request(values[0])),
-      )
+      expect network.reply_event(number, :complete, steps)
     }
 
     for order in network.collect_orders() {

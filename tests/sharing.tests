@@ -99,7 +99,7 @@ test "a share can't feed itself" {
   sim.allow_panics(1)
   expect tasks.isolated(() => {
     var network = NumberNetwork.new()
-    shared = network.share(Numbers.of([1]).switch_map(:sum))
+    shared = network.share(Numbers.of([1]).switch_map(:improvised))
     _ = network.subscribe(shared, (_, _) => :stream(shared))
   }) fails tasks.StopReport { .. }
 

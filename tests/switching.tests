@@ -1,4 +1,4 @@
-import ./numbers { NumberNetwork, Numbers, new_bench, steps }
+import ./numbers { NumberNetwork, Numbers, countdown, new_bench, steps }
 
 test "switch_map abandons the old inner stream" {
   var bench = new_bench()
@@ -61,7 +61,7 @@ test "a program can tell when an inner stream's input has been abandoned" {
   var network = NumberNetwork.new()
   queries = network.input()
   replies = network.input()
-  _ = network.subscribe(queries.stream().switch_map(:sum), steps)
+  _ = network.subscribe(queries.stream().switch_map(:improvised), steps)
   network.push(queries, 1, (_, _) => :stream(replies.stream()))
   expect network.is_observed(replies)
   network.push(queries, 2, (_, _) => :stream(Numbers.empty()))
@@ -83,11 +83,5 @@ test "an inner stream that recovers doesn't end the switch" {
 
 test "a loop with no wait runs to its end before the next stream of a merge starts" {
   merged = Numbers.merge([countdown(3), Numbers.of([9]), countdown(2)])
-  expect new_bench()
-    .check(merged, "(321921|)", (_, values) => :stream(countdown(values[0]))) succeeds
-}
-
-fn countdown(from: Int) -> Numbers {
-  if from == 0 { return Numbers.empty() }
-  Numbers.timer(0s, from - 1).switch_map(:sum).start_with(from)
+  expect new_bench().check(merged, "(321921|)", steps) succeeds
 }
