@@ -96,6 +96,15 @@ test "an endless stream has to be unsubscribed from" {
   expect bench.check(ticks.filter(:is_odd), "", steps) fails StillRunning { overtime: 50 }
 }
 
+test "a check that runs out of overtime says what to do" {
+  bench = Bench<Int, Problem, Step>.new(digits(), overtime: 5)
+  var report = ""
+  bench.check(Numbers.interval(10ms, 2).filter(:is_odd), "", steps) catch e { report = "{e}" }
+  expect report
+    == "timers were still running after 5 more had gone off: "
+      + "end the timeline with !, or give the bench more overtime"
+}
+
 test "a sketch that's cut short doesn't draw the frames after the cut as empty" {
   expect new_bench().check(Numbers.interval(10ms, 2), "[20]!", steps) fails Mismatch {
     actual: "-2222222222…",

@@ -3,11 +3,14 @@
 import reactive { Answer, Event, Network, Stream, Subscriber }
 
 pub type Problem = slow | down
-pub type Step = ask
+pub type Step = ask | ask_twice
 pub type Texts = Stream<Text, Problem, Step>
 
-pub fn steps(_step: Step, values: [Text]) -> Answer<Text, Problem, Step> {
-  :stream(Texts.request(values[0]))
+pub fn steps(step: Step, values: [Text]) -> Answer<Text, Problem, Step> {
+  match step {
+    :ask => :stream(Texts.request(values[0]))
+    :ask_twice => :stream(Texts.request(values[0]).retry([0s]))
+  }
 }
 
 // Requests are named R1, R2 and so on, in the order that they start.

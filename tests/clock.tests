@@ -40,6 +40,13 @@ test "the clock can stand still, but can't go back" {
   expect network.now == 2s
 }
 
+test "a step backward says why it failed" {
+  var network = NumberNetwork.new(), report = ""
+  network.advance_to(2s, steps)
+  network.advance_to(1s, steps) catch e { report = "{e}" }
+  expect report == "the clock can't go back from 2s to 1s"
+}
+
 test "unsubscribing cancels a timer" {
   var network = NumberNetwork.new()
   ticks = network.subscribe(Numbers.interval(1s, 1), steps)

@@ -3,6 +3,7 @@ import runtime
 import sim
 import tasks
 
+import ./clients { Client, Texts }
 import ./numbers { NumberEvent, NumberNetwork, Numbers, Step, events, steps }
 
 test "values flow through filter, map and scan" {
@@ -44,6 +45,14 @@ test "an input ends once, and tells late subscribers how" {
   }
 }
 
+test "a push into an ended input says why it failed" {
+  var network = NumberNetwork.new(), report = ""
+  input = network.input()
+  network.push_event(input, :complete, steps)
+  network.push(input, 1, steps) catch e { report = "{e}" }
+  expect report == "the input has already completed or failed"
+}
+
 test "a step's error ends only the subscription that it's in" {
   var network = NumberNetwork.new()
   input = network.input()
@@ -78,6 +87,23 @@ test "a copy of a network goes on by itself" {
   snapshot.push(input, 20, steps)
   expect events(network.collect(totals)) == [:next(1), :next(11)]
   expect events(snapshot.collect(totals)) == [:next(1), :next(21)]
+}
+
+test "a copy has its own timers, requests and orders" {
+  var original = Client {}
+  subscriber = original.subscribe(Texts.request("1").timeout(100ms, :slow))
+  original.advance_to(40ms)
+  var snapshot = copy original
+
+  expect original.reply(40ms, 1, :next("7"))
+  original.advance_to(1s)
+  expect original.heard(subscriber) == ["next(7) at 40", "error(slow) at 140"]
+  expect original.orders() == ["start R1 1 at 0", "cancel R1 at 140"]
+
+  snapshot.advance_to(1s)
+  expect snapshot.heard(subscriber) == ["error(slow) at 100"]
+  expect snapshot.orders() == ["start R1 1 at 0", "cancel R1 at 100"]
+  expect not snapshot.reply(1s, 1, :next("7"))
 }
 
 test "the wrong kind of answer panics, and says which kind was needed" {

@@ -28,6 +28,24 @@ test "an error stops the rest, and no step runs for what waits" {
     == ["start R1 a at 0", "start R2 b at 0", "start R3 c at 10", "cancel R3 at 20"]
 }
 
+test "a stream that's retried keeps its place, and its last error cancels the rest" {
+  var client = Client {}
+  subscriber = client.subscribe(Texts.of(["1", "2", "3", "4"]).queue_map(:ask_twice, 3))
+  expect client.reply(10ms, 1, :complete) and client.reply(20ms, 3, :error(:down))
+  expect client.reply(30ms, 5, :next("30")) and client.reply(40ms, 2, :next("20"))
+  expect client.reply(50ms, 5, :error(:down))
+  expect client.heard(subscriber) == ["next(30) at 30", "next(20) at 40", "error(down) at 50"]
+  expect client.orders() == [
+    "start R1 1 at 0",
+    "start R2 2 at 0",
+    "start R3 3 at 0",
+    "start R4 4 at 10",
+    "start R5 3 at 20",
+    "cancel R2 at 50",
+    "cancel R4 at 50",
+  ]
+}
+
 test "unsubscribing cancels what runs, oldest first" {
   (completed, other) = each((2, 1), (1, 2))
   var client = Client {}

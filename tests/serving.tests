@@ -4,6 +4,7 @@ import reactive/benches { Bench, Mismatch, StillRunning, WrongRequest }
 import reactive/timelines { BadTimeline, Notation }
 
 import ./clients { Problem, Step, Texts, steps }
+import ./numbers { Numbers }
 
 fn new_bench(overtime: Size = 100) -> Bench<Text, Problem, Step> {
   legend: List<(Char, Text)> = [('a', "to"), ('b', "tomato"), ('A', "old"), ('B', "red")]
@@ -39,6 +40,13 @@ test "a request that's extra or missing fails the check, and is blamed before th
     == "request 2: expected a request for to at 800ms, but got no more"
   expect complaint(output, [("to", "---^---!"), ("tomato", "-------^!")])
     == "request 1: expected a cancel at 800ms, but got no cancel"
+}
+
+test "a reply that's drawn before its request really starts is blamed on the start" {
+  late = Numbers.timer(30ms, 1).switch_map(:ask)
+  var report = ""
+  numbers.new_bench().check(late, "--2", numbers.steps, [(1, "-^2")]) catch e { report = "{e}" }
+  expect report == "request 0: expected a start at 10ms, but got one at 30ms"
 }
 
 test "a check that lists no requests expects none" {

@@ -42,6 +42,21 @@ test "everyone hears a share end, and the next subscriber starts it afresh" {
   bench.check_all([(shared.recover(shared), "-1-1#"), (shared, "-1#")], steps)
 }
 
+test "switching from a share to the same share starts it afresh, unless someone else listens" {
+  (has_company, last_total) = each((false, 4), (true, 7))
+  var network = NumberNetwork.new()
+  amounts = network.input()
+  switches = network.input()
+  totals = network.share(amounts.stream().scan(0, :sum))
+  if has_company { _ = network.subscribe(totals, steps) }
+  subscriber = network.subscribe(switches.stream().switch_map(:pick([totals])), steps)
+  for (input, value) in [(switches, 0), (amounts, 1), (amounts, 2), (switches, 0), (amounts, 4)] {
+    network.push(input, value, steps)
+  }
+
+  expect events(network.collect(subscriber)) == [:next(1), :next(3), :next(last_total)]
+}
+
 test "every route to a share hears what it sends at once" {
   var bench = new_bench()
   shared = bench.share(Numbers.of([1, 2]))

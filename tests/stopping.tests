@@ -5,6 +5,8 @@ import reactive { Answer, Stream }
 import reactive/benches { Bench, Mismatch, WrongRequest }
 import reactive/timelines { Notation }
 
+import ./numbers { Numbers }
+
 type Step = tick | fork | ask
 type Texts = Stream<Text, Text, Step>
 
@@ -66,6 +68,24 @@ test "a check that stops early reports an extra request only if it has seen it" 
     difference: "expected nothing more, but got next(a) at 20ms",
     ..,
   }
+}
+
+// What a check says of a ticker that's drawn like this, beside a request that starts at 1s.
+fn report_beside_a_late_request(ticker: Str) -> Text {
+  late = Numbers.timer(1s, 1).switch_map(:ask)
+  cases: List<(Numbers, Str)> = [(Numbers.interval(10ms, 1), ticker), (late, "")]
+  numbers.new_bench().check_all(cases, numbers.steps) catch e { return "{e}" }
+  "passed"
+}
+
+test "a subscriber that has left stops the check only if it had more than its sketch can draw" {
+  expect report_beside_a_late_request("[10]!")
+    == "request 0: expected no more requests, but got one for 1 at 1s"
+  expect report_beside_a_late_request("[11]!") == """
+    case 0: expected nothing more, but got next(1) at 10ms
+      expected: -----------!
+      actual:   -1111111111…
+    """
 }
 
 test "a check still waits for a value that's only late" {

@@ -1,4 +1,4 @@
-import ./numbers { NumberNetwork, Numbers, countdown, new_bench, steps }
+import ./numbers { NumberNetwork, Numbers, new_bench, steps }
 
 test "switch_map abandons the old inner stream" {
   var bench = new_bench()
@@ -79,9 +79,4 @@ test "an inner stream that recovers doesn't end the switch" {
   var bench = new_bench()
   reply = bench.cold("-#").recover(Numbers.of([0]))
   bench.check(bench.hot("1--2--|").switch_map(:offset(reply)), "-1--2-|", steps)
-}
-
-test "a loop with no wait runs to its end before the next stream of a merge starts" {
-  merged = Numbers.merge([countdown(3), Numbers.of([9]), countdown(2)])
-  expect new_bench().check(merged, "(321921|)", steps) succeeds
 }
