@@ -116,13 +116,13 @@ pub fn Bench.check_all(
 ) fails BadTimeline | WrongRequest | Mismatch | StillRunning {
   claim succeeds == @goes_as_drawn(cases, steps, requests)
 
-  expected = read_all(@notation, cases)
-  served = read_all(@notation, requests)
-  outcome = @play(cases, expected, served, steps)
+  case_timelines = read_all(@notation, cases)
+  request_timelines = read_all(@notation, requests)
+  outcome = @play(cases, case_timelines, request_timelines, steps)
 
   // A wrong request is reported first, since it may be why a subscriber missed a reply.
-  compare_requests(requests, served, outcome.requests)
-  for case, timeline in expected { @compare(case, timeline, outcome.received[case]) }
+  compare_requests(requests, request_timelines, outcome.seen_requests)
+  for case, timeline in case_timelines { @compare(case, timeline, outcome.received[case]) }
   if outcome.is_still_running { fail StillRunning { overtime: @overtime } }
 }
 
@@ -132,26 +132,27 @@ spec fn Bench.goes_as_drawn(
   self,
   cases: [(Stream<V, E, Tag>, Str)],
   steps: Steps<V, E, Tag>,
-  requests: [(V, Str)],
+  listed: [(V, Str)],
 ) -> Bool {
-  expected = read_all(@notation, cases) catch _ { return false }
-  served = read_all(@notation, requests) catch _ { return false }
-  outcome = @play(cases, expected, served, steps)
+  case_timelines = read_all(@notation, cases) catch _ { return false }
+  request_timelines = read_all(@notation, listed) catch _ { return false }
+  outcome = @play(cases, case_timelines, request_timelines, steps)
   not outcome.is_still_running
-    and every case in 0..cases.size { outcome.received[case] == expected[case].notifications }
-    and are_as_listed(requests, served, outcome.requests)
+    and every case in 0..cases.size { outcome.received[case] == case_timelines[case].notifications }
+    and are_as_listed(listed, request_timelines, outcome.seen_requests)
 }
 
 spec fn are_as_listed<V: Equal, E>(
   listed: [(V, Str)],
-  drawn: [Timeline<V, E>],
-  actual: [Request<V>],
+  request_timelines: [Timeline<V, E>],
+  seen: [SeenRequest<V>],
 ) -> Bool {
-  actual.size == listed.size == drawn.size
-    and every index in 0..listed.size { actual[index].is_as_drawn(listed[index].0, drawn[index]) }
+  seen.size == listed.size == request_timelines.size and every index in 0..listed.size {
+    seen[index].is_as_drawn(listed[index].0, request_timelines[index])
+  }
 }
 
-spec fn Request.is_as_drawn<V: Equal, E>(self, value: V, timeline: Timeline<V, E>) -> Bool {
+spec fn SeenRequest.is_as_drawn<V: Equal, E>(self, value: V, timeline: Timeline<V, E>) -> Bool {
   @value == value
     and @started == (timeline.subscribes else 0s)
     and @cancelled == timeline.unsubscribes
@@ -159,49 +160,52 @@ spec fn Request.is_as_drawn<V: Equal, E>(self, value: V, timeline: Timeline<V, E
 
 spec fn has_surplus<V, E>(
   received: [List<Notification<V, E>>],
-  expected: [Timeline<V, E>],
+  case_timelines: [Timeline<V, E>],
 ) -> Bool {
   any case, heard in received {
-    expected.get(case) is some(timeline) and heard.size > timeline.notifications.size
+    case_timelines.get(case) is some(timeline) and heard.size > timeline.notifications.size
   }
 }
 
-// Reads the timeline of each case, or of each request.
+// Reads the timeline of each case, or of each request that's listed.
 fn read_all<V: Owned + Copy + Equal, E: Owned + Copy + Equal, T>(
   notation: Notation<V, E>,
-  cases: [(T, Str)],
+  entries: [(T, Str)],
 ) -> List<Timeline<V, E>> fails BadTimeline {
   claim if succeeds {
-    result.size == cases.size
-      and every case in 0..cases.size { result[case] == notation.read(cases[case].1) }
+    result.size == entries.size
+      and every index in 0..entries.size { result[index] == notation.read(entries[index].1) }
   }
 
-  cases.map(case => notation.read(case.1))
+  entries.map(entry => notation.read(entry.1))
 }
 
 // What each case's subscriber got, the requests that were made, and whether a timer was left.
 data Outcome<V, E> {
   received: List<List<Notification<V, E>>>,
-  requests: List<Request<V>>,
+  seen_requests: List<SeenRequest<V>>,
   is_still_running: Bool,
   has_overtime_left: ProofOnly<Bool>,
 }
 
-data Request<V> { value: V, started: Duration, cancelled: Duration? = none }
+data SeenRequest<V> { value: V, started: Duration, cancelled: Duration? = none }
 
-// The requests that a check has seen, in the order that they started.
-data Server<V: Owned + Copy> { numbers: List<Int> = [], requests: Map<Int, Request<V>> = Map() }
+// The requests that a check has seen, by their numbers. A Map keeps them in the order of their
+// starts.
+data RequestLog<V: Owned + Copy> { seen: Map<Int, SeenRequest<V>> = Map() }
 
-fn Server.carry_out(edit self, orders: [Order<V>]) {
+fn RequestLog.record(edit self, orders: [Order<V>]) {
   for Order { at, number, action } in orders {
     match action {
-      :start(value) => {
-        @numbers.push(number)
-        @requests[number] = Request { value, started: at }
-      }
-      :cancel => @requests[number].cancelled = at
+      :start(value) => @seen[number] = SeenRequest { value, started: at }
+      :cancel => @seen[number].cancelled = at
     }
   }
+}
+
+// The number of the request at this position, or none if it has yet to start.
+fn RequestLog.number_at(self, position: Size) -> Int? {
+  if position < @seen.size { @seen.key_at(position) } else { none }
 }
 
 // What each case's subscriber has had so far, and whether any has had more than a sketch can draw.
@@ -214,17 +218,17 @@ fn Audience.record(
   edit self,
   case: Size,
   take notifications: List<Notification<V, E>>,
-  expected: [Timeline<V, E>],
+  case_timelines: [Timeline<V, E>],
 ) {
   claim @received.size == (old @received).size
-  claim if (old self).is_justified(expected) { @is_justified(expected) }
+  claim if (old self).is_justified(case_timelines) { @is_justified(case_timelines) }
 
   @received[case].append(notifications)
-  if @received[case].size > most_to_draw(expected[case]) { @has_too_much_to_draw = true }
+  if @received[case].size > most_to_draw(case_timelines[case]) { @has_too_much_to_draw = true }
 }
 
-spec fn Audience.is_justified(self, expected: [Timeline<V, E>]) -> Bool {
-  if @has_too_much_to_draw { has_surplus(@received, expected) }
+spec fn Audience.is_justified(self, case_timelines: [Timeline<V, E>]) -> Bool {
+  if @has_too_much_to_draw { has_surplus(@received, case_timelines) }
 }
 
 fn most_to_draw<V, E>(expected: Timeline<V, E>) -> Size {
@@ -234,21 +238,22 @@ fn most_to_draw<V, E>(expected: Timeline<V, E>) -> Size {
 fn Bench.play(
   self,
   cases: [(Stream<V, E, Tag>, Str)],
-  expected: [Timeline<V, E>],
-  served: [Timeline<V, E>],
+  case_timelines: [Timeline<V, E>],
+  request_timelines: [Timeline<V, E>],
   steps: Steps<V, E, Tag>,
 ) -> Outcome<V, E> {
   claim result.received.size == cases.size
 
   // It only stops early when it has seen more than was drawn, which nothing later could put right.
   claim if result.is_still_running and result.has_overtime_left {
-    has_surplus(result.received, expected) or result.requests.size > served.size
+    has_surplus(result.received, case_timelines)
+      or result.seen_requests.size > request_timelines.size
   }
 
-  var network = copy @network, subscribers = Map<Size, Subscriber>(), server = Server<V> {}
+  var network = copy @network, subscribers = Map<Size, Subscriber>(), request_log = RequestLog<V> {}
   var audience = Audience<V, E> { received: List.filled(cases.size, []) }
-  for cue in @cues_for(expected, served) {
-    invariant audience.is_justified(expected)
+  for cue in @cues_for(case_timelines, request_timelines) {
+    invariant audience.is_justified(case_timelines)
 
     advance(edit network, cue.at, steps)
     match cue.act {
@@ -258,15 +263,19 @@ fn Bench.play(
       }
       :reply(request, event) => {
         // If it has yet to start, it isn't as drawn, and the check will say so.
-        server.carry_out(network.collect_orders())
-        if server.numbers.get(request) is some(number) { network.reply_event(number, event, steps) }
+        request_log.record(network.collect_orders())
+        if request_log.number_at(request) is some(number) {
+          network.reply_event(number, event, steps)
+        }
       }
-      :unsubscribe(case) => audience.record(case, network.unsubscribe(subscribers[case]), expected)
+      :unsubscribe(case) =>
+        audience.record(case, network.unsubscribe(subscribers[case]), case_timelines)
     }
   }
 
-  last_sends = expected.filter_map(timeline => timeline.notifications.last()?.at)
-  last_orders = served.filter_map(timeline => timeline.unsubscribes else timeline.subscribes)
+  last_sends = case_timelines.filter_map(timeline => timeline.notifications.last()?.at)
+  last_orders =
+    request_timelines.filter_map(timeline => timeline.unsubscribes else timeline.subscribes)
   last_expected = (last_sends + last_orders).max()
   if last_expected is some(time) and time > network.now { advance(edit network, time, steps) }
 
@@ -274,16 +283,16 @@ fn Bench.play(
   var overtime_left = @overtime
   loop {
     decreases overtime_left
-    invariant audience.is_justified(expected)
+    invariant audience.is_justified(case_timelines)
 
     for subscriber in network.notified() {
-      audience.record(case_of[subscriber], network.collect(subscriber), expected)
+      audience.record(case_of[subscriber], network.collect(subscriber), case_timelines)
     }
 
-    server.carry_out(network.collect_orders())
+    request_log.record(network.collect_orders())
 
     // Either of these fails the check whatever follows, and a stream may grow with every advance.
-    if audience.has_too_much_to_draw or server.requests.size > served.size { break }
+    if audience.has_too_much_to_draw or request_log.seen.size > request_timelines.size { break }
     if overtime_left == 0 { break }
     advance(edit network, network.next_due() else break, steps)
     overtime_left -= 1
@@ -291,7 +300,7 @@ fn Bench.play(
 
   Outcome {
     received: audience.received,
-    requests: server.requests.values(),
+    seen_requests: request_log.seen.values(),
     is_still_running: network.next_due() is not none,
     has_overtime_left: proof_only(overtime_left > 0),
   }
@@ -299,22 +308,22 @@ fn Bench.play(
 
 fn Bench.cues_for(
   self,
-  expected: [Timeline<V, E>],
-  served: [Timeline<V, E>],
+  case_timelines: [Timeline<V, E>],
+  request_timelines: [Timeline<V, E>],
 ) -> List<Cue<V, E, Tag>> {
   var cues = List<Cue<V, E, Tag>>()
-  for case, timeline in expected {
+  for case, timeline in case_timelines {
     cues.push(Cue { at: timeline.subscribes else 0s, act: :subscribe(case) })
   }
 
   cues.extend(@feeds)
-  for request, timeline in served {
+  for request, timeline in request_timelines {
     for Notification { at, event } in timeline.notifications {
       cues.push(Cue { at, act: :reply(request, event) })
     }
   }
 
-  for case, timeline in expected {
+  for case, timeline in case_timelines {
     if timeline.unsubscribes is some(at) { cues.push(Cue { at, act: :unsubscribe(case) }) }
   }
 
@@ -360,18 +369,18 @@ fn describe<V: Shown, E: Shown>(notifications: [Notification<V, E>], index: Int)
 
 fn compare_requests<V: Equal + Shown, E>(
   listed: [(V, Str)],
-  drawn: [Timeline<V, E>],
-  actual: [Request<V>],
+  request_timelines: [Timeline<V, E>],
+  seen: [SeenRequest<V>],
 ) fails WrongRequest {
-  proved require drawn.size == listed.size
+  proved require request_timelines.size == listed.size
 
-  claim succeeds == are_as_listed(listed, drawn, actual)
+  claim succeeds == are_as_listed(listed, request_timelines, seen)
 
   for index, (value, _) in listed {
-    compare_request(index, value, drawn[index], actual.get(index))
+    compare_request(index, value, request_timelines[index], seen.get(index))
   }
 
-  if actual.get(listed.size) is some(extra) {
+  if seen.get(listed.size) is some(extra) {
     fail WrongRequest {
       request: listed.size,
       difference: "expected no more requests, but got one for {extra.value} at {extra.started}",
@@ -382,13 +391,13 @@ fn compare_requests<V: Equal + Shown, E>(
 fn compare_request<V: Equal + Shown, E>(
   index: Size,
   value: V,
-  drawn: Timeline<V, E>,
-  actual: read Request<V>?,
+  timeline: Timeline<V, E>,
+  seen: read SeenRequest<V>?,
 ) fails WrongRequest {
-  claim succeeds == (actual is some(request) and request.is_as_drawn(value, drawn))
+  claim succeeds == (seen is some(request) and request.is_as_drawn(value, timeline))
 
-  starts = drawn.subscribes else 0s
-  request = actual else fail WrongRequest {
+  starts = timeline.subscribes else 0s
+  request = seen else fail WrongRequest {
     request: index,
     difference: "expected a request for {value} at {starts}, but got no more",
   }
@@ -397,8 +406,8 @@ fn compare_request<V: Equal + Shown, E>(
     "expected a request for {value}, but got one for {request.value}"
   } else if request.started != starts {
     "expected a start at {starts}, but got one at {request.started}"
-  } else if request.cancelled != drawn.unsubscribes {
-    "expected {describe_cancel(drawn.unsubscribes)}, but got {describe_cancel(request.cancelled)}"
+  } else if request.cancelled != timeline.unsubscribes {
+    "expected {describe_cancel(timeline.unsubscribes)}, but got {describe_cancel(request.cancelled)}"
   } else {
     return
   }
