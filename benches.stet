@@ -10,11 +10,9 @@
 
 pub module
 
-import ./reactive { Event, Input, Network, Notification, Order, Steps, Stream, Subscriber }
+import ./core/playbacks { Cue, Outcome, Playback, SeenRequest, has_surplus, most_to_draw }
+import ./reactive { Network, Notification, Steps, Stream }
 import ./timelines { BadTimeline, Notation, Timeline }
-
-// A report draws at most this many more notifications than were expected.
-const surplus_to_draw = 10
 
 pub type Bench<V: Owned + Copy + Equal + Shown, E: Owned + Copy + Equal + Shown, Tag: Owned + Copy> {
   notation: Notation<V, E>,
@@ -22,15 +20,6 @@ pub type Bench<V: Owned + Copy + Equal + Shown, E: Owned + Copy + Equal + Shown,
   network: Network<V, E, Tag>,
   feeds: List<Cue<V, E, Tag>>,
 }
-
-data Cue<V: Owned + Copy, E: Owned + Copy, Tag: Owned + Copy> { at: Duration, act: Act<V, E, Tag> }
-
-// A number is the position of a subscriber's case, or of a request.
-type Act<V: Owned + Copy, E: Owned + Copy, Tag: Owned + Copy> =
-  | subscribe(Size)
-  | feed(Input<V, E, Tag>, Event<V, E>)
-  | reply(Size, Event<V, E>)
-  | unsubscribe(Size)
 
 // A subscriber didn't get what was drawn. `case` is its position in `check_all`'s list, `expected`
 // and `actual` are sketches, and `difference` says exactly where they first part.
@@ -126,47 +115,6 @@ pub fn Bench.check_all(
   if outcome.is_still_running { fail StillRunning { overtime: @overtime } }
 }
 
-// Whether every timeline can be read, each subscriber gets just what's drawn, the requests are just
-// those listed, and no timer is left.
-spec fn Bench.goes_as_drawn(
-  self,
-  cases: [(Stream<V, E, Tag>, Str)],
-  steps: Steps<V, E, Tag>,
-  listed: [(V, Str)],
-) -> Bool {
-  case_timelines = read_all(@notation, cases) catch _ { return false }
-  request_timelines = read_all(@notation, listed) catch _ { return false }
-  outcome = @play(cases, case_timelines, request_timelines, steps)
-  not outcome.is_still_running
-    and every case in 0..cases.size { outcome.received[case] == case_timelines[case].notifications }
-    and are_as_listed(listed, request_timelines, outcome.seen_requests)
-}
-
-spec fn are_as_listed<V: Equal, E>(
-  listed: [(V, Str)],
-  request_timelines: [Timeline<V, E>],
-  seen: [SeenRequest<V>],
-) -> Bool {
-  seen.size == listed.size == request_timelines.size and every index in 0..listed.size {
-    seen[index].is_as_drawn(listed[index].0, request_timelines[index])
-  }
-}
-
-spec fn SeenRequest.is_as_drawn<V: Equal, E>(self, value: V, timeline: Timeline<V, E>) -> Bool {
-  @value == value
-    and @started == (timeline.subscribes else 0s)
-    and @cancelled == timeline.unsubscribes
-}
-
-spec fn has_surplus<V, E>(
-  received: [List<Notification<V, E>>],
-  case_timelines: [Timeline<V, E>],
-) -> Bool {
-  any case, heard in received {
-    case_timelines.get(case) is some(timeline) and heard.size > timeline.notifications.size
-  }
-}
-
 // Reads the timeline of each case, or of each request that's listed.
 fn read_all<V: Owned + Copy + Equal, E: Owned + Copy + Equal, T>(
   notation: Notation<V, E>,
@@ -180,61 +128,6 @@ fn read_all<V: Owned + Copy + Equal, E: Owned + Copy + Equal, T>(
   entries.map(entry => notation.read(entry.1))
 }
 
-// What each case's subscriber got, the requests that were made, and whether a timer was left.
-data Outcome<V, E> {
-  received: List<List<Notification<V, E>>>,
-  seen_requests: List<SeenRequest<V>>,
-  is_still_running: Bool,
-  has_overtime_left: ProofOnly<Bool>,
-}
-
-data SeenRequest<V> { value: V, started: Duration, cancelled: Duration? = none }
-
-// The requests that a check has seen, by their numbers. A Map keeps them in the order of their
-// starts.
-data RequestLog<V: Owned + Copy> { seen: Map<Int, SeenRequest<V>> = Map() }
-
-fn RequestLog.record(edit self, orders: [Order<V>]) {
-  for Order { at, number, action } in orders {
-    match action {
-      :start(value) => @seen[number] = SeenRequest { value, started: at }
-      :cancel => @seen[number].cancelled = at
-    }
-  }
-}
-
-// The number of the request at this position, or none if it has yet to start.
-fn RequestLog.number_at(self, position: Size) -> Int? {
-  if position < @seen.size { @seen.key_at(position) } else { none }
-}
-
-// What each case's subscriber has had so far, and whether any has had more than a sketch can draw.
-data Audience<V: Owned + Copy, E: Owned + Copy> {
-  received: List<List<Notification<V, E>>>,
-  has_too_much_to_draw: Bool = false,
-}
-
-fn Audience.record(
-  edit self,
-  case: Size,
-  take notifications: List<Notification<V, E>>,
-  case_timelines: [Timeline<V, E>],
-) {
-  claim @received.size == (old @received).size
-  claim if (old self).is_justified(case_timelines) { @is_justified(case_timelines) }
-
-  @received[case].append(notifications)
-  if @received[case].size > most_to_draw(case_timelines[case]) { @has_too_much_to_draw = true }
-}
-
-spec fn Audience.is_justified(self, case_timelines: [Timeline<V, E>]) -> Bool {
-  if @has_too_much_to_draw { has_surplus(@received, case_timelines) }
-}
-
-fn most_to_draw<V, E>(expected: Timeline<V, E>) -> Size {
-  expected.notifications.size + surplus_to_draw
-}
-
 fn Bench.play(
   self,
   cases: [(Stream<V, E, Tag>, Str)],
@@ -242,7 +135,7 @@ fn Bench.play(
   request_timelines: [Timeline<V, E>],
   steps: Steps<V, E, Tag>,
 ) -> Outcome<V, E> {
-  claim result.received.size == cases.size
+  claim result.received.size == case_timelines.size
 
   // It only stops early when it has seen more than was drawn, which nothing later could put right.
   claim if result.is_still_running and result.has_overtime_left {
@@ -250,70 +143,33 @@ fn Bench.play(
       or result.seen_requests.size > request_timelines.size
   }
 
-  var network = copy @network, subscribers = Map<Size, Subscriber>(), request_log = RequestLog<V> {}
-  var audience = Audience<V, E> { received: List.filled(cases.size, []) }
-  for cue in @cues_for(case_timelines, request_timelines) {
-    invariant audience.is_justified(case_timelines)
+  var playback = Playback.new(@network, case_timelines)
+  for cue in @cues_for(cases, case_timelines, request_timelines) { playback.play(cue, steps) }
+  playback.run_on_to(last_expected_time(case_timelines, request_timelines), steps)
+  overtime_left = playback.spend_overtime(@overtime, request_timelines.size, steps)
+  playback.outcome(has_overtime_left: proof_only(overtime_left > 0))
+}
 
-    advance(edit network, cue.at, steps)
-    match cue.act {
-      :subscribe(case) => subscribers[case] = network.subscribe(cases[case].0, steps)
-      :feed(input, event) => {
-        network.push_event(input, event, steps) catch _ { panic("a timeline only ends once") }
-      }
-      :reply(request, event) => {
-        // If it has yet to start, it isn't as drawn, and the check will say so.
-        request_log.record(network.collect_orders())
-        if request_log.number_at(request) is some(number) {
-          network.reply_event(number, event, steps)
-        }
-      }
-      :unsubscribe(case) =>
-        audience.record(case, network.unsubscribe(subscribers[case]), case_timelines)
-    }
-  }
-
+// When the last notification, start or cancel is drawn. That may be after the last cue.
+fn last_expected_time<V, E>(
+  case_timelines: [Timeline<V, E>],
+  request_timelines: [Timeline<V, E>],
+) -> Duration {
   last_sends = case_timelines.filter_map(timeline => timeline.notifications.last()?.at)
   last_orders =
     request_timelines.filter_map(timeline => timeline.unsubscribes else timeline.subscribes)
-  last_expected = (last_sends + last_orders).max()
-  if last_expected is some(time) and time > network.now { advance(edit network, time, steps) }
-
-  case_of = Map.of_pairs(subscribers.map((case, subscriber) => (subscriber, case)))
-  var overtime_left = @overtime
-  loop {
-    decreases overtime_left
-    invariant audience.is_justified(case_timelines)
-
-    for subscriber in network.notified() {
-      audience.record(case_of[subscriber], network.collect(subscriber), case_timelines)
-    }
-
-    request_log.record(network.collect_orders())
-
-    // Either of these fails the check whatever follows, and a stream may grow with every advance.
-    if audience.has_too_much_to_draw or request_log.seen.size > request_timelines.size { break }
-    if overtime_left == 0 { break }
-    advance(edit network, network.next_due() else break, steps)
-    overtime_left -= 1
-  }
-
-  Outcome {
-    received: audience.received,
-    seen_requests: request_log.seen.values(),
-    is_still_running: network.next_due() is not none,
-    has_overtime_left: proof_only(overtime_left > 0),
-  }
+  (last_sends + last_orders).max() else 0s
 }
 
 fn Bench.cues_for(
   self,
+  cases: [(Stream<V, E, Tag>, Str)],
   case_timelines: [Timeline<V, E>],
   request_timelines: [Timeline<V, E>],
 ) -> List<Cue<V, E, Tag>> {
   var cues = List<Cue<V, E, Tag>>()
   for case, timeline in case_timelines {
-    cues.push(Cue { at: timeline.subscribes else 0s, act: :subscribe(case) })
+    cues.push(Cue { at: timeline.subscribes else 0s, act: :subscribe(case, cases[case].0) })
   }
 
   cues.extend(@feeds)
@@ -329,14 +185,6 @@ fn Bench.cues_for(
 
   cues.sort_by(cue => cue.at)  // This is stable, so it keeps the order above within a frame.
   cues
-}
-
-fn advance<V: Owned + Copy, E: Owned + Copy, Tag: Owned + Copy>(
-  edit network: Network<V, E, Tag>,
-  time: Duration,
-  steps: Steps<V, E, Tag>,
-) {
-  network.advance_to(time, steps) catch _ { panic("a check only moves the clock forward") }
 }
 
 fn Bench.compare(self, case: Size, expected: Timeline<V, E>, actual: [Notification<V, E>])
@@ -394,7 +242,7 @@ fn compare_request<V: Equal + Shown, E>(
   timeline: Timeline<V, E>,
   seen: read SeenRequest<V>?,
 ) fails WrongRequest {
-  claim succeeds == (seen is some(request) and request.is_as_drawn(value, timeline))
+  claim succeeds == (seen is some(request) and is_as_drawn(request, value, timeline))
 
   starts = timeline.subscribes else 0s
   request = seen else fail WrongRequest {
@@ -417,4 +265,38 @@ fn compare_request<V: Equal + Shown, E>(
 
 fn describe_cancel(time: Duration?) -> Text {
   if time is some(at) { "a cancel at {at}" } else { "no cancel" }
+}
+
+// The claims above are written in terms of these definitions.
+
+// Whether every timeline can be read, each subscriber gets just what's drawn, the requests are just
+// those listed, and no timer is left.
+spec fn Bench.goes_as_drawn(
+  self,
+  cases: [(Stream<V, E, Tag>, Str)],
+  steps: Steps<V, E, Tag>,
+  listed: [(V, Str)],
+) -> Bool {
+  case_timelines = read_all(@notation, cases) catch _ { return false }
+  request_timelines = read_all(@notation, listed) catch _ { return false }
+  outcome = @play(cases, case_timelines, request_timelines, steps)
+  not outcome.is_still_running
+    and every case in 0..cases.size { outcome.received[case] == case_timelines[case].notifications }
+    and are_as_listed(listed, request_timelines, outcome.seen_requests)
+}
+
+spec fn are_as_listed<V: Equal, E>(
+  listed: [(V, Str)],
+  request_timelines: [Timeline<V, E>],
+  seen: [SeenRequest<V>],
+) -> Bool {
+  seen.size == listed.size == request_timelines.size and every index in 0..listed.size {
+    is_as_drawn(seen[index], listed[index].0, request_timelines[index])
+  }
+}
+
+spec fn is_as_drawn<V: Equal, E>(seen: SeenRequest<V>, value: V, timeline: Timeline<V, E>) -> Bool {
+  seen.value == value
+    and seen.started == (timeline.subscribes else 0s)
+    and seen.cancelled == timeline.unsubscribes
 }
