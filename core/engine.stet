@@ -4,6 +4,11 @@
 // requests, or listeners to an input or a share. An event is followed all the way downstream before
 // the next one is looked at. What's left to do is kept in a list, and not on the call stack, so a
 // chain of operators can be any length.
+//
+// To keep loops cheap, a node that only relays is dropped from its tree, and values skip the nodes
+// that would only pass them on. shortcuts.stet has both, and says how they differ.
+
+part shortcuts
 
 import sorted { SortedSet }
 
@@ -16,7 +21,7 @@ import ./streams { Input, Stream }
 import ./times { Time }
 
 // Nodes are numbered in the order that they start, and a number is never used again. So work that's
-// left over for a node that has stopped finds nothing, and is dropped. A request has its node's
+// left over for a node that has stopped finds nothing, and is discarded. A request has its node's
 // number.
 type NodeId = Size
 
@@ -31,7 +36,7 @@ fn share_rank(share: Size) -> Rank { -share }
 type Node<V: Owned + Copy, E: Owned + Copy, Tag: Owned + Copy> {
   operator: Operator<V, E, Tag>,
   target: Target,
-  value_target: Target,  // The first target downstream that does more with a value than pass it on.
+  value_target: Target,  // The first target downstream that its values can't skip.
   rank: Rank,
   upstreams: List<NodeId> = [],  // By slot. Some may have stopped.
   alarm: Alarm? = none,
@@ -104,7 +109,7 @@ pub type Engine<V: Owned + Copy, E: Owned + Copy, Tag: Owned + Copy> {
   claim every _, node in @nodes {
     if node.target is :node(downstream, slot)
         and @nodes.get(downstream) is some(fed)
-        and fed.operator.passes_values_from(slot) {
+        and fed.operator.lets_values_skip(slot) {
       node.value_target == fed.value_target
     } else {
       node.value_target == node.target
@@ -315,49 +320,8 @@ fn Engine.start(edit self, stream: Stream<V, E, Tag>, target: Target, now: Time)
     @work.push(:start(upstream, :node(id, slot)))
   }
 
-  if target is :node(downstream, _) { @bypass_if_relay(downstream) }
-}
-
-// Drops a node that only relays, and puts its last upstream in its place. Otherwise a stream that
-// loops by switching to itself would keep every round.
-fn Engine.bypass_if_relay(edit self, id: NodeId) {
-  claim @revives_nothing(old self)
-
-  relay = @nodes[id]
-  if not relay.operator.only_relays() { return }
-
-  // If that upstream has yet to start, this is called again when it does.
-  last_slot = relay.upstreams.find_where(upstream => @nodes.has(upstream)) else return
-  heir = relay.upstreams[last_slot]
-  if not relay.operator.passes_values_from(last_slot)
-      or relay.upstreams.any(other => other != heir and @nodes.has(other)) {
-    panic("a relay has just one upstream left, and passes its values on")
-  }
-
-  // Only the heir feeds the relay, so no other node is left without a downstream.
-  prove @nodes[heir].target == :node(id, last_slot)
-  prove every other, node in @nodes {
-    if node.target is :node(downstream, _) and other != heir { downstream != id }
-  }
-
-  target = relay.target
-  _ = @nodes.swap_remove(id)
-
-  // Without a step after each edit, this proof is slow and unsteady.
-  prove upstreams_feed_their_slots(@nodes)
-
-  // The heir is in no slot now, so it can be given any target.
-  prove every _, node in @nodes {
-    every upstream in node.upstreams { upstream != heir }
-  }
-
-  @nodes[heir].target = target
-  prove upstreams_feed_their_slots(@nodes)
-  match target {
-    :subscriber(subscriber) => @roots[subscriber] = heir
-    :share(share) => @shares[share].root = heir
-    :node(downstream, slot) => @nodes[downstream].upstreams[slot] = heir
-  }
+  // This may be the last upstream that its downstream will ever have.
+  if target is :node(downstream, _) { @drop_if_relay(downstream) }
 }
 
 fn Engine.rank_of(self, target: Target) -> Rank {
@@ -366,16 +330,6 @@ fn Engine.rank_of(self, target: Target) -> Rank {
     :share(share) => share_rank(share)
     :node(downstream, _) => @nodes[downstream].rank
   }
-}
-
-// Values skip the operators that would only pass them on. A loop with no wait leaves some of those
-// in every round, since none can be dropped until the last round has started. The answer holds for
-// as long as the node runs, because a slot that uses its values is never moved or dropped while
-// it's fed.
-fn Engine.value_target_for(self, target: Target) -> Target {
-  :node(downstream, slot) = target else return target
-  node = @nodes[downstream]
-  if node.operator.passes_values_from(slot) { node.value_target } else { target }
 }
 
 fn Engine.listen_to_input(edit self, id: NodeId, input: Size) {
@@ -435,7 +389,7 @@ fn Engine.send(
   now: Time,
   steps: Steps<V, E, Tag>,
 ) {
-  // What a node had left to send when it stopped is dropped.
+  // What a node had left to send when it stopped is discarded.
   claim if not (old @nodes).has(sender) { identical(self, old self) }
   claim @revives_nothing(old self)
 
@@ -525,7 +479,8 @@ fn Engine.carry_out(edit self, id: NodeId, take reaction: Reaction<V, E, Tag>) {
   claim @revives_nothing(old self)
 
   match take reaction {
-    :nothing => @bypass_if_relay(id)
+    // An operator that has swallowed an upstream's completion may have just one left.
+    :nothing => @drop_if_relay(id)
     :send(event) => @work.push(:send(id, event))
     :send_and_complete(value) => {
       @work.push(:send(id, :complete))

@@ -20,7 +20,7 @@ test "the engine keeps just what its live subscriptions need" (seed: u64) {
       expect engine.work.is_empty() and engine.shares_to_start.is_empty()
       expect engine.roots.keys().sorted() == run.subscribers.filter(s => engine.is_subscribed(s))
       expect Set.of(engine.nodes.keys()) == needed_nodes(engine)
-      expect nodes_where(engine, node => node.operator.only_relays()) == []
+      expect nodes_where(engine, node => node.operator.is_relay()) == []
       check_listeners(engine)
       check_requests(engine)
       check_queues(engine)

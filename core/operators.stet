@@ -86,8 +86,9 @@ internal fn Operator.due(self) -> Time? {
   }
 }
 
-// Whether it has just one upstream left, and will only ever pass on what that sends.
-internal fn Operator.only_relays(self) -> Bool {
+// Whether it has just one upstream left, and will only ever pass on what that sends. The engine
+// drops such an operator.
+internal fn Operator.is_relay(self) -> Bool {
   match self {
     :merge(running_count) => running_count == 1
     :switch(switch) => not switch.is_outer_running
@@ -97,8 +98,9 @@ internal fn Operator.only_relays(self) -> Bool {
   }
 }
 
-// Whether it does nothing with any value from this slot but pass it on. An ending may still matter.
-internal fn Operator.passes_values_from(self, slot: Size) -> Bool {
+// Whether it does nothing with any value from this slot but pass it on. The engine has those values
+// skip it, but not an ending, which may still matter.
+internal fn Operator.lets_values_skip(self, slot: Size) -> Bool {
   match self {
     :merge(_) | :recover(_) | :retry(_) => true
     :switch(_) => slot == inner_slot
@@ -128,7 +130,7 @@ internal fn Operator.on_alarm(edit self, now: Time) -> Reaction<V, E, Tag> {
   }
 
   claim @keeps_throttling(old self, result, now)
-  claim @passes_the_same_values(old self)
+  claim @lets_the_same_values_skip(old self)
 
   match edit self {
     :script(script) => :send(script.play_next())
@@ -164,14 +166,14 @@ internal fn Operator.on_event(
     result is :switch_to(_) | :send(:error(_))
   }
 
-  // An operator that only relays changes no event, so the engine can go around it.
-  claim if (old self).only_relays()
+  // A relay changes no event, so the engine can drop it.
+  claim if (old self).is_relay()
       and (slot == inner_slot or old self is not :switch(_) | :queue(_, _)) {
     result is :send(sent) and identical(sent, old event)
   }
 
   // A value that's only passed on changes nothing, so the engine can have it skip the operator.
-  claim if (old self).passes_values_from(slot) and old event is :next(_) {
+  claim if (old self).lets_values_skip(slot) and old event is :next(_) {
     result is :send(sent) and identical(sent, old event) and identical(self, old self)
   }
 
@@ -232,7 +234,7 @@ internal fn Operator.on_event(
   }
 
   claim @keeps_throttling(old self, result, now)
-  claim @passes_the_same_values(old self)
+  claim @lets_the_same_values_skip(old self)
   claim if old self is :request(_) { self is :request(_) }
 
   if edit self is :delay(delay) {
@@ -425,6 +427,6 @@ spec fn Operator.keeps_throttling(
   }
 }
 
-spec fn Operator.passes_the_same_values(self, before: Operator<V, E, Tag>) -> Bool {
-  every slot: Size { @passes_values_from(slot) == before.passes_values_from(slot) }
+spec fn Operator.lets_the_same_values_skip(self, before: Operator<V, E, Tag>) -> Bool {
+  every slot: Size { @lets_values_skip(slot) == before.lets_values_skip(slot) }
 }
