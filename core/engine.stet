@@ -351,14 +351,15 @@ fn Engine.listen_to_share(edit self, id: NodeId, rank: Rank, index: Size) {
   if share.root is none { _ = @shares_to_start.add(index) }
 }
 
-// Stops a node and everything upstream of it, including any share that's left with no listener.
-fn Engine.stop(edit self, root: NodeId) {
-  claim not @nodes.has(root)
+// Stops the `first` node, and then everything upstream of it, including any share that's left with
+// no listener.
+fn Engine.stop(edit self, first: NodeId) {
+  claim not @nodes.has(first)
   claim every id, node in @nodes { identical((old @nodes).get(id), some(node)) }
 
-  var doomed: List<NodeId> = [root]
+  var doomed: List<NodeId> = [first]
   while doomed.pop() is some(id) {
-    invariant not @nodes.has(root) or doomed == [root]
+    invariant not @nodes.has(first) or doomed == [first]
     invariant every other, node in @nodes { identical((old @nodes).get(other), some(node)) }
     invariant every other, node in @nodes {
       if node.target is :share(index) { @shares.get(index)?.root == other or doomed.has(other) }
@@ -395,29 +396,52 @@ fn Engine.send(
 
   node = @nodes.get(sender) else return
   target = if event.is_ending() { node.target } else { node.value_target }
-  if event.is_ending() { @stop(sender) }
+  if event.is_ending() {
+    @stop(sender)
+    @vacate(target)
+  }
 
   match target {
     :subscriber(subscriber) => {
       proof values_reach_open_inboxes(old self, sender)
-      if event.is_ending() { _ = @roots.swap_remove(subscriber) }
       @inboxes.deliver(subscriber, Notification { at: now * 1us, event })
     }
-    :share(index) => {
-      if event.is_ending() { @shares[index].root = none }
-      broadcast(edit @work, @shares[index].listeners, event)
-    }
-    :node(id, slot) => {
-      if event.is_ending() and slot >= inner_slot and @nodes[id].operator is :queue(_, _) {
-        @free_slot(id, slot)
-      }
+    :share(index) => broadcast(edit @work, @shares[index].listeners, event)
+    :node(id, slot) => @react(id, slot, event, now, steps)
+  }
+}
 
-      @react(id, slot, event, now, steps)
+// Has a target forget the node that fed it, which has ended.
+fn Engine.vacate(edit self, target: Target) {
+  proved require every _, node in @nodes { node.target != target }
+
+  claim @revives_nothing(old self)
+
+  match target {
+    :subscriber(subscriber) => _ = @roots.swap_remove(subscriber)
+    :share(index) => @shares[index].root = none
+
+    // Other operators have a fixed number of slots, but a queue would gain one for every value.
+    :node(id, slot) => if slot >= inner_slot and @nodes[id].operator is :queue(_, _) {
+      @free_slot(id, slot)
     }
   }
 }
 
-// Gives an event to a node's operator, and does what that asks for.
+// Moves a queue's last inner stream into the slot of one that has ended. So it has a slot for each
+// that's running, and keeps nothing of the rest.
+fn Engine.free_slot(edit self, id: NodeId, slot: Size) {
+  proved require slot >= inner_slot and @nodes.get(id) is some(fed) and fed.operator is :queue(_, _)
+  proved require every _, node in @nodes { node.target != :node(id, slot) }
+
+  claim @revives_nothing(old self)
+
+  _ = @nodes[id].upstreams.swap_remove(slot)
+  if @nodes[id].upstreams.get(slot) is some(moved) { @nodes[moved].target = :node(id, slot) }
+}
+
+// Gives an event to a node's operator, and does what that asks for. Only `send` calls this,
+// but apart from it each has a small proof.
 fn Engine.react(
   edit self,
   id: NodeId,
@@ -431,18 +455,6 @@ fn Engine.react(
   reaction = @nodes[id].operator.on_event(slot, event, now, steps)
   @reset_alarm(id)
   @carry_out(id, reaction)
-}
-
-// Moves a queue's last inner stream into the slot of one that has ended. So it has a slot for each
-// that's running, and keeps nothing of the rest.
-fn Engine.free_slot(edit self, id: NodeId, slot: Size) {
-  proved require slot >= inner_slot and @nodes.get(id) is some(fed) and fed.operator is :queue(_, _)
-  proved require every _, node in @nodes { node.target != :node(id, slot) }
-
-  claim @revives_nothing(old self)
-
-  _ = @nodes[id].upstreams.swap_remove(slot)
-  if @nodes[id].upstreams.get(slot) is some(moved) { @nodes[moved].target = :node(id, slot) }
 }
 
 // Lets a node send the next thing that it has due, and comes back to it once that has gone through.
