@@ -7,8 +7,9 @@
 //
 // To keep loops cheap, a node that only relays is dropped from its tree, and values skip the nodes
 // that would only pass them on. shortcuts.stet has both, and says how they differ.
+// proofs/engine.stet defines the terms that the claims use.
 
-part shortcuts
+part shortcuts, proofs/engine
 
 import sorted { SortedSet }
 
@@ -98,23 +99,11 @@ pub type Engine<V: Owned + Copy, E: Owned + Copy, Tag: Owned + Copy> {
 
   // A node only runs while the one that it feeds does, and is known to it. So a switch can find all
   // that it has to stop, and nothing is left to send a value past it.
-  claim every id, node in @nodes {
-    if node.target is :node(downstream, slot) {
-      downstream < id and @nodes.get(downstream) is some(fed) and fed.upstreams.get(slot) == id
-    }
-  }
+  claim downstreams_know_their_feeders(@nodes)
   claim upstreams_feed_their_slots(@nodes)
 
   // A value skips just the operators that would pass it on, even after others have been dropped.
-  claim every _, node in @nodes {
-    if node.target is :node(downstream, slot)
-        and @nodes.get(downstream) is some(fed)
-        and fed.operator.lets_values_skip(slot) {
-      node.value_target == fed.value_target
-    } else {
-      node.value_target == node.target
-    }
-  }
+  claim values_skip_just_what_they_can(@nodes)
 
   // A node's upstreams started after it did.
   claim every id, node in @nodes {
@@ -510,59 +499,5 @@ fn Engine.carry_out(edit self, id: NodeId, take reaction: Reaction<V, E, Tag>) {
       @work.push(:start(inner, :node(id, inner_slot)))
     }
     :add(inner, slot) => @work.push(:start(inner, :node(id, slot)))
-  }
-}
-
-pub spec fn Engine.waiting_for(self, subscriber: Subscriber) -> [Notification<V, E>] {
-  @inboxes.waiting_for(subscriber)
-}
-
-pub spec fn Engine.has_open_request(self, number: Int) -> Bool { @requests.is_open(number) }
-
-// Whether every node that had stopped `before` has stayed stopped.
-spec fn Engine.revives_nothing(self, before: Engine<V, E, Tag>) -> Bool {
-  @next_id >= before.next_id
-    and every id, _ in @nodes { before.nodes.has(id) or id >= before.next_id }
-}
-
-spec fn upstreams_feed_their_slots<V: Owned + Copy, E: Owned + Copy, Tag: Owned + Copy>(
-  nodes: Map<NodeId, Node<V, E, Tag>>,
-) -> Bool {
-  every id, node in nodes {
-    every slot, upstream in node.upstreams {
-      if nodes.get(upstream) is some(feeder) { feeder.target == :node(id, slot) }
-    }
-  }
-}
-
-spec fn starts_no_root<V: Owned + Copy, E: Owned + Copy, Tag: Owned + Copy>(
-  work: [Work<V, E, Tag>],
-) -> Bool {
-  every item in work { item is not :start(_, :subscriber(_) | :share(_)) }
-}
-
-// Whether a new node can feed this target without displacing a root.
-spec fn Engine.has_room_for(self, target: Target) -> Bool {
-  match target {
-    :subscriber(subscriber) => @inboxes.is_open(subscriber) and not @roots.has(subscriber)
-    :share(index) => @shares.get(index) is some(share) and share.root is none
-    :node(_, _) => true
-  }
-}
-
-// Following a node's values downstream to a subscriber leads to its root, so its inbox is open.
-proof fn values_reach_open_inboxes<V: Owned + Copy, E: Owned + Copy, Tag: Owned + Copy>(
-  engine: Engine<V, E, Tag>,
-  id: NodeId,
-) {
-  require engine.nodes.has(id)
-  claim if engine.nodes[id].value_target is :subscriber(subscriber) {
-    engine.inboxes.is_open(subscriber)
-  }
-
-  decreases id
-
-  if engine.nodes[id].target is :node(downstream, _) {
-    values_reach_open_inboxes(engine, downstream)
   }
 }
