@@ -5,10 +5,13 @@ import ./events { Event }
 import ./latest { Latest }
 import ./pacing { Debounce, Delay, Throttle }
 import ./queues { Queue }
+import ./retries { Retry }
 import ./scripts { Script }
 import ./steps { Answer, Steps }
 import ./streams { Stream }
-import ./times { Period, Time, Wait }
+import ./switches { Switch }
+import ./timeouts { Timeout }
+import ./times { Period, Time }
 
 // An operator that switches has its own upstream in slot 0, and the stream it switched to in this.
 // A queue's inner streams fill the slots from this one up.
@@ -31,32 +34,17 @@ internal type Operator<V: Owned + Copy, E: Owned + Copy, Tag: Owned + Copy> =
   | timeout(Timeout<E>)
   | merge(Size)  // How many upstreams haven't completed.
   | combine(Combine<V, Tag>)
-  | switch(Switch<Tag>)
+  | switch(Tag, Switch)
   | queue(Tag, Queue<V>)
   | recover(Stream<V, E, Tag>?)  // The fallback, until it's used.
   | retry(Retry<V, E, Tag>)
 
 internal data Interval<V: Owned + Copy> { period: Period, value: V, due: Time = 0 }
 
-internal data Timeout<E: Owned + Copy> { wait: Period, error: E, due: Time = 0 }
-
 internal data Combine<V: Owned + Copy, Tag: Owned + Copy> {
   tag: Tag,
   latest: Latest<V>,
   running_count: Size,
-}
-
-internal data Switch<Tag: Owned + Copy> {
-  tag: Tag,
-  is_outer_running: Bool = true,
-  is_inner_running: Bool = false,
-}
-
-internal data Retry<V: Owned + Copy, E: Owned + Copy, Tag: Owned + Copy> {
-  upstream: Stream<V, E, Tag>,
-  waits: Frozen<List<Wait>>,
-  used_count: Size = 0,
-  due: Time? = none,  // When to start the upstream again, while it's waiting to.
 }
 
 internal type Reaction<V: Owned + Copy, E: Owned + Copy, Tag: Owned + Copy> =
@@ -69,7 +57,7 @@ internal type Reaction<V: Owned + Copy, E: Owned + Copy, Tag: Owned + Copy> =
 internal fn Operator.start(edit self, now: Time) {
   if edit self is :script(script) { script.start(now) }
   if edit self is :interval(interval) { interval.due = now + interval.period.micros() }
-  if edit self is :timeout(timeout) { timeout.due = now + timeout.wait.micros() }
+  if edit self is :timeout(timeout) { timeout.start_waiting(now) }
 }
 
 // When the operator next wants `on_alarm` to be called.
@@ -80,8 +68,8 @@ internal fn Operator.due(self) -> Time? {
     :debounce(debounce) => debounce.due()
     :throttle(throttle) => throttle.due()
     :delay(delay) => delay.due()
-    :timeout(timeout) => timeout.due
-    :retry(retry) => retry.due
+    :timeout(timeout) => timeout.due()
+    :retry(retry) => retry.due()
     else => none
   }
 }
@@ -91,7 +79,7 @@ internal fn Operator.due(self) -> Time? {
 internal fn Operator.is_relay(self) -> Bool {
   match self {
     :merge(running_count) => running_count == 1
-    :switch(switch) => not switch.is_outer_running
+    :switch(_, switch) => not switch.may_switch_again()
     :queue(_, queue) => queue.remaining() == 1
     :recover(fallback) => fallback is none
     else => false
@@ -103,7 +91,7 @@ internal fn Operator.is_relay(self) -> Bool {
 internal fn Operator.lets_values_skip(self, slot: Size) -> Bool {
   match self {
     :merge(_) | :recover(_) | :retry(_) => true
-    :switch(_) => slot == inner_slot
+    :switch(_, _) => slot == inner_slot
     :queue(_, _) => slot >= inner_slot
     else => false
   }
@@ -145,10 +133,7 @@ internal fn Operator.on_alarm(edit self, now: Time) -> Reaction<V, E, Tag> {
     }
     :delay(delay) => :send(delay.release() else panic("only a held event is due"))
     :timeout(timeout) => :send(:error(timeout.error))
-    :retry(retry) => {
-      retry.due = none
-      :switch_to(retry.upstream)
-    }
+    :retry(retry) => :switch_to(retry.stop_waiting())
     else => panic("only an operator that's due gets an alarm")
   }
 }
@@ -162,13 +147,13 @@ internal fn Operator.on_event(
   steps: Steps<V, E, Tag>,
 ) -> Reaction<V, E, Tag> {
   // Each value from a switch's outer stream either replaces the inner one or fails the switch.
-  claim if old self is :switch(_) and slot == 0 and old event is :next(_) {
+  claim if old self is :switch(_, _) and slot == 0 and old event is :next(_) {
     result is :switch_to(_) | :send(:error(_))
   }
 
   // A relay changes no event, so the engine can drop it.
   claim if (old self).is_relay()
-      and (slot == inner_slot or old self is not :switch(_) | :queue(_, _)) {
+      and (slot == inner_slot or old self is not :switch(_, _) | :queue(_, _)) {
     result is :send(sent) and identical(sent, old event)
   }
 
@@ -283,7 +268,7 @@ fn Operator.on_value(
     }
     :throttle(throttle) => :send(:next(throttle.offer(value, now) else return :nothing))
     :timeout(timeout) => {
-      timeout.due = now + timeout.wait.micros()
+      timeout.start_waiting(now)
       :send(:next(value))
     }
     :merge(_) | :recover(_) | :retry(_) => :send(:next(value))
@@ -292,10 +277,10 @@ fn Operator.on_value(
       values = combine.latest.values() else return :nothing
       :send(computed(steps(combine.tag, values)))
     }
-    :switch(_) if slot == inner_slot => :send(:next(value))
-    :switch(switch) => {
-      switch.is_inner_running = true
-      switched(steps(switch.tag, [value]))
+    :switch(_, _) if slot == inner_slot => :send(:next(value))
+    :switch(tag, switch) => {
+      switch.start_inner()
+      switched(steps(tag, [value]))
     }
     :queue(_, _) if slot >= inner_slot => :send(:next(value))
     :queue(tag, queue) => {
@@ -323,14 +308,9 @@ fn Operator.on_complete(
       combine.running_count -= 1
       complete_if(combine.running_count == 0 or not combine.latest.has(slot))
     }
-    :switch(switch) => {
-      if slot == inner_slot {
-        switch.is_inner_running = false
-      } else {
-        switch.is_outer_running = false
-      }
-
-      complete_if(not switch.is_inner_running and not switch.is_outer_running)
+    :switch(_, switch) => {
+      if slot == inner_slot { switch.complete_inner() } else { switch.complete_outer() }
+      complete_if(switch.is_done())
     }
     :queue(tag, queue) => {
       if slot < inner_slot {
@@ -346,18 +326,12 @@ fn Operator.on_complete(
 }
 
 fn Operator.on_error(edit self, take error: E, now: Time) -> Reaction<V, E, Tag> {
-  if edit self is :recover(unused) and unused.take() is some(fallback) {
-    return :switch_to(fallback)
+  match edit self {
+    :recover(fallback) => :switch_to(fallback.take() else return :send(:error(error)))
+    :retry(retry) if retry.has_a_wait_left() =>
+      :switch_to(retry.start_waiting(now) else return :nothing)
+    else => :send(:error(error))
   }
-
-  if edit self is :retry(retry) and retry.waits.get(retry.used_count) is some(wait) {
-    retry.used_count += 1
-    if wait == 0s { return :switch_to(retry.upstream) }
-    retry.due = now + wait.micros()
-    return :nothing
-  }
-
-  :send(:error(error))
 }
 
 fn complete_if<V: Owned + Copy, E: Owned + Copy, Tag: Owned + Copy>(

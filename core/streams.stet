@@ -3,10 +3,13 @@
 
 import ./events { Notification }
 import ./latest { Latest }
-import ./operators { Combine, Interval, Operator, Retry, Switch, Timeout }
+import ./operators { Combine, Interval, Operator }
 import ./pacing { Debounce, Delay, Edge, Throttle }
 import ./queues { Limit, Queue }
+import ./retries { Retry }
 import ./scripts { BadScript, Script }
+import ./switches { Switch }
+import ./timeouts { Timeout }
 import ./times { Period, Wait }
 
 // A stream of values of type V, which may fail with an E. Its custom steps are named by Tags. It's
@@ -128,7 +131,7 @@ pub fn Stream.delay(self, wait: Wait) -> Stream<V, E, Tag> {
 // Stops this stream and fails with `error` once `wait` has passed with no value, counted from the
 // start and then from each value. An event that comes just as the wait ends is too late.
 pub fn Stream.timeout(self, wait: Period, take error: E) -> Stream<V, E, Tag> {
-  Stream.from(:timeout(Timeout { wait, error }), [self])
+  Stream.from(:timeout(Timeout.new(wait, error)), [self])
 }
 
 // Sends the values of all the streams, which start in the order that they're listed. It completes
@@ -155,7 +158,7 @@ pub fn Stream.combine_latest(streams: [Stream<V, E, Tag>], take tag: Tag) -> Str
 // before the new one starts. The step is given `[value]`, and answers `:stream`. It completes when
 // both this stream and the last inner one have, and fails if either does.
 pub fn Stream.switch_map(self, take tag: Tag) -> Stream<V, E, Tag> {
-  Stream.from(:switch(Switch { tag }), [self])
+  Stream.from(:switch(tag, Switch.new()), [self])
 }
 
 // Turns each value into an inner stream, and abandons none. At most `limit` run at once, and the
@@ -175,6 +178,5 @@ pub fn Stream.recover(self, fallback: Stream<V, E, Tag>) -> Stream<V, E, Tag> {
 // At each error, waits the next of `waits` and starts this stream afresh. A value doesn't refill
 // the list, and once it's used up, the error goes through.
 pub fn Stream.retry(self, waits: [Duration]) -> Stream<V, E, Tag> {
-  retry = Retry { upstream: self, waits: Frozen.of(waits.map(wait => Wait(wait))) }
-  Stream.from(:retry(retry), [self])
+  Stream.from(:retry(Retry.new(self, waits.map(wait => Wait(wait)))), [self])
 }
