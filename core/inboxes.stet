@@ -50,6 +50,8 @@ internal fn Inboxes.deliver(
   subscriber: Subscriber,
   take notification: Notification<V, E>,
 ) {
+  // The first is checked on every call, whatever types a user brings. The second makes the engine
+  // prove that it never fails, which covers only the types that this package uses.
   require @is_open(subscriber)
   proved require @is_open(subscriber)
 

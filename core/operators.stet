@@ -222,11 +222,6 @@ internal fn Operator.on_event(
   claim @lets_the_same_values_skip(old self)
   claim if old self is :request(_) { self is :request(_) }
 
-  if edit self is :delay(delay) {
-    delay.hold(event, now)
-    return :nothing
-  }
-
   match take event {
     :next(value) => @on_value(slot, value, now, steps)
     :complete => @on_complete(slot, now, steps)
@@ -244,7 +239,6 @@ fn Operator.on_value(
   match edit self {
     :input(_) | :shared(_) | :request(_) | :script(_) | :interval(_) =>
       panic("a source has no upstream")
-    :delay(_) => panic("on_event handles all of this operator's events")
     :map(tag) => :send(computed(steps(tag, [value])))
     :filter(tag) => filtered(steps(tag, [value]), value)
     :filter_changes(tag, last_sent) => {
@@ -267,6 +261,7 @@ fn Operator.on_value(
       :nothing
     }
     :throttle(throttle) => :send(:next(throttle.offer(value, now) else return :nothing))
+    :delay(delay) => delayed(edit delay, :next(value), now)
     :timeout(timeout) => {
       timeout.start_waiting(now)
       :send(:next(value))
@@ -280,12 +275,12 @@ fn Operator.on_value(
     :switch(_, _) if slot == inner_slot => :send(:next(value))
     :switch(tag, switch) => {
       switch.start_inner()
-      switched(steps(tag, [value]))
+      followed(steps(tag, [value]), :instead)
     }
     :queue(_, _) if slot >= inner_slot => :send(:next(value))
     :queue(tag, queue) => {
       next = queue.offer(value) else return :nothing
-      added(steps(tag, [next]), queue.running_count)
+      followed(steps(tag, [next]), :beside(newest_slot(queue)))
     }
   }
 }
@@ -300,6 +295,7 @@ fn Operator.on_complete(
     :debounce(debounce) => :send_and_complete(debounce.release() else return :send(:complete))
     :throttle(throttle) if throttle.is_holding() =>
       :send_and_complete(throttle.complete(now) else return :nothing)
+    :delay(delay) => delayed(edit delay, :complete, now)
     :merge(running_count) => {
       running_count -= 1
       complete_if(running_count == 0)
@@ -316,7 +312,7 @@ fn Operator.on_complete(
       if slot < inner_slot {
         queue.complete_outer()
       } else if queue.complete_inner() is some(next) {
-        return added(steps(tag, [next]), queue.running_count)
+        return followed(steps(tag, [next]), :beside(newest_slot(queue)))
       }
 
       complete_if(queue.remaining() == 0)
@@ -327,11 +323,21 @@ fn Operator.on_complete(
 
 fn Operator.on_error(edit self, take error: E, now: Time) -> Reaction<V, E, Tag> {
   match edit self {
+    :delay(delay) => delayed(edit delay, :error(error), now)
     :recover(fallback) => :switch_to(fallback.take() else return :send(:error(error)))
     :retry(retry) if retry.has_a_wait_left() =>
       :switch_to(retry.start_waiting(now) else return :nothing)
     else => :send(:error(error))
   }
+}
+
+fn delayed<V: Owned + Copy, E: Owned + Copy, Tag: Owned + Copy>(
+  edit delay: Delay<V, E>,
+  take event: Event<V, E>,
+  now: Time,
+) -> Reaction<V, E, Tag> {
+  delay.hold(event, now)
+  :nothing
 }
 
 fn complete_if<V: Owned + Copy, E: Owned + Copy, Tag: Owned + Copy>(
@@ -362,26 +368,27 @@ fn filtered<V: Owned + Copy, E: Owned + Copy, Tag: Owned + Copy>(
   }
 }
 
-fn switched<V: Owned + Copy, E: Owned + Copy, Tag: Owned + Copy>(
+// Where an inner stream goes. A switch's goes instead of the one before, and a queue's goes beside
+// the others, in this slot.
+type Placement = instead | beside(Size)
+
+fn followed<V: Owned + Copy, E: Owned + Copy, Tag: Owned + Copy>(
   take answer: Answer<V, E, Tag>,
+  placement: Placement,
 ) -> Reaction<V, E, Tag> {
   match take answer {
-    :stream(inner) => :switch_to(inner)
+    :stream(inner) => if placement is :beside(slot) { :add(inner, slot) } else { :switch_to(inner) }
     :error(error) => :send(:error(error))
-    else => panic("a step for switch_map must answer :stream or :error")
+    else => match placement {
+      :instead => panic("a step for switch_map must answer :stream or :error")
+      :beside(_) => panic("a step for queue_map must answer :stream or :error")
+    }
   }
 }
 
-fn added<V: Owned + Copy, E: Owned + Copy, Tag: Owned + Copy>(
-  take answer: Answer<V, E, Tag>,
-  slot: Size,
-) -> Reaction<V, E, Tag> {
-  match take answer {
-    :stream(inner) => :add(inner, slot)
-    :error(error) => :send(:error(error))
-    else => panic("a step for queue_map must answer :stream or :error")
-  }
-}
+// The slot for the stream that a queue has just counted as running. The engine leaves no gaps
+// among a queue's slots, so that's the last of them.
+fn newest_slot<V: Owned + Copy>(queue: Queue<V>) -> Size { inner_slot + queue.running_count - 1 }
 
 // The claims above are written in terms of these definitions.
 
