@@ -1,5 +1,8 @@
 // What each operator does with an event. An operator knows nothing of its neighbors: it changes its
-// own state, and returns a reaction for the engine to carry out.
+// own state, and returns a reaction for the engine to carry out. proofs/operators.stet spells
+// out the rules that the claims name.
+
+part proofs/operators
 
 import ./events { Event }
 import ./latest { Latest }
@@ -100,23 +103,8 @@ internal fn Operator.lets_values_skip(self, slot: Size) -> Bool {
 internal fn Operator.on_alarm(edit self, now: Time) -> Reaction<V, E, Tag> {
   proved require @due() is some(due) and due <= now
 
-  // A debounce sends what it held, once, and not before its quiet period is over.
-  claim if old self is :debounce(before) {
-    before.due() is some(due)
-      and due <= now
-      and result is :send(:next(sent))
-      and identical(before.waiting(), some(sent))
-      and @due() is none
-  }
-
-  // A throttle sends what it held, once, and then completes if its upstream has.
-  claim if old self is :throttle(before) and before.waiting() is not none {
-    self is :throttle(after)
-      and after.waiting() is none
-      and identical(result.value(), before.waiting())
-      and (result is :send_and_complete(_)) == before.is_completing
-  }
-
+  claim @debounces_on_alarm(old self, now, result)
+  claim @throttles_on_alarm(old self, result)
   claim @keeps_throttling(old self, result, now)
   claim @lets_the_same_values_skip(old self)
 
@@ -146,81 +134,20 @@ internal fn Operator.on_event(
   now: Time,
   steps: Steps<V, E, Tag>,
 ) -> Reaction<V, E, Tag> {
-  // Each value from a switch's outer stream either replaces the inner one or fails the switch.
-  claim if old self is :switch(_, _) and slot == 0 and old event is :next(_) {
-    result is :switch_to(_) | :send(:error(_))
-  }
-
-  // A relay changes no event, so the engine can drop it.
-  claim if (old self).is_relay()
-      and (slot == inner_slot or old self is not :switch(_, _) | :queue(_, _)) {
-    result is :send(sent) and identical(sent, old event)
-  }
-
-  // A value that's only passed on changes nothing, so the engine can have it skip the operator.
-  claim if (old self).lets_values_skip(slot) and old event is :next(_) {
-    result is :send(sent) and identical(sent, old event) and identical(self, old self)
-  }
-
-  // A queue only has as many slots for inner streams as its limit allows.
-  claim if old self is :queue(_, before) {
-    self is :queue(_, after)
-      and after.limit == before.limit
-      and if result is :add(_, new_slot) { inner_slot <= new_slot < inner_slot + before.limit }
-  }
-
-  // Each value starts a timeout's wait again, and every event is passed on.
-  claim if old self is :timeout(before) {
-    result is :send(sent)
-      and identical(sent, old event)
-      and if old event is :next(_) { @due() == now + before.wait.micros() }
-  }
-
-  // An error uses a retry's next wait, or goes through if none is left. Nothing else changes it.
-  claim if old self is :retry(before) {
-    if old event is :error(_) and before.waits.get(before.used_count) is some(wait) {
-      self is :retry(after)
-        and after.used_count == before.used_count + 1
-        and if wait == 0s {
-          result is :switch_to(again) and identical(again, before.upstream)
-        } else {
-          result is :nothing and @due() == now + wait.micros()
-        }
-    } else {
-      result is :send(sent) and identical(sent, old event) and identical(self, old self)
-    }
-  }
-
-  // Each value starts a debounce's quiet period again, and only completion cuts that short.
-  claim if old self is :debounce(before) {
-    self is :debounce(after) and match old event {
-      :next(value) => result is :nothing and after.has_restarted(before, value, now)
-      :complete => result is :send(:complete) | :send_and_complete(_)
-        and identical(result.value(), before.waiting())
-      :error(_) => result is :send(:error(_))
-    }
-  }
-
-  // Completion never loses what a throttle holds, and only waits as long as the spacing needs.
-  claim if old self is :throttle(before) and old event is :complete {
-    self is :throttle(after)
-      and if before.waiting() is none {
-        result is :send(:complete)
-      } else if before.first_chance(now) == now {
-        result is :send_and_complete(_)
-          and identical(result.value(), before.waiting())
-          and after.waiting() is none
-      } else {
-        result is :nothing
-          and identical(after.waiting(), before.waiting())
-          and after.is_completing
-          and after.due() == before.first_chance(now)
-      }
-  }
-
-  claim @keeps_throttling(old self, result, now)
+  // The engine relies on these.
+  claim (old self).relays_unchanged(slot, old event, result)
+  claim @would_not_miss_a_skipped_value(old self, slot, old event, result)
   claim @lets_the_same_values_skip(old self)
   claim if old self is :request(_) { self is :request(_) }
+
+  // These are the operators' own rules.
+  claim (old self).switches_at_each_value(slot, old event, result)
+  claim @queues_within_its_limit(old self, result)
+  claim @times_out_from_each_value(old self, old event, now, result)
+  claim @retries_at_each_error(old self, old event, now, result)
+  claim @debounces_each_event(old self, old event, now, result)
+  claim @throttles_at_completion(old self, old event, now, result)
+  claim @keeps_throttling(old self, result, now)
 
   match take event {
     :next(value) => @on_value(slot, value, now, steps)
@@ -389,25 +316,3 @@ fn followed<V: Owned + Copy, E: Owned + Copy, Tag: Owned + Copy>(
 // The slot for the stream that a queue has just counted as running. The engine leaves no gaps
 // among a queue's slots, so that's the last of them.
 fn newest_slot<V: Owned + Copy>(queue: Queue<V>) -> Size { inner_slot + queue.running_count - 1 }
-
-// The claims above are written in terms of these definitions.
-
-spec fn Reaction.value(self) -> V? {
-  if self is :send(:next(value)) | :send_and_complete(value) { value } else { none }
-}
-
-// Whether a throttle that sent a value did so a whole window after its last.
-spec fn Operator.keeps_throttling(
-  self,
-  before: Operator<V, E, Tag>,
-  reaction: Reaction<V, E, Tag>,
-  now: Time,
-) -> Bool {
-  if before is :throttle(earlier) {
-    self is :throttle(later) and later.keeps_its_distance(earlier, reaction.value(), now)
-  }
-}
-
-spec fn Operator.lets_the_same_values_skip(self, before: Operator<V, E, Tag>) -> Bool {
-  every slot: Size { @lets_values_skip(slot) == before.lets_values_skip(slot) }
-}
