@@ -404,6 +404,7 @@ fn Engine.send(
 fn Engine.vacate(edit self, target: Target) {
   proved require every _, node in @nodes { node.target != target }
 
+  claim if target is :subscriber(subscriber) { not @roots.has(subscriber) }
   claim @revives_nothing(old self)
 
   match target {
