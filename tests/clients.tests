@@ -1,17 +1,8 @@
 // A program that makes requests for texts, and keeps a log of its orders.
 
-import reactive { Answer, Event, Network, Stream, Subscriber }
+import reactive { Event, Network, Subscriber }
 
-pub type Problem = slow | down
-pub type Step = ask | ask_twice
-pub type Texts = Stream<Text, Problem, Step>
-
-pub fn steps(step: Step, values: [Text]) -> Answer<Text, Problem, Step> {
-  match step {
-    :ask => :stream(Texts.request(values[0]))
-    :ask_twice => :stream(Texts.request(values[0]).retry([0s]))
-  }
-}
+import ./texts { Problem, Step, Texts, steps }
 
 // Requests are named R1, R2 and so on, in the order that they start.
 pub data Client {

@@ -1,10 +1,10 @@
 // When a throttled stream ends.
 
 import reactive { Edge, Event, Subscriber }
-import reactive/benches { Bench, Mismatch }
-import reactive/timelines { Notation }
+import reactive/benches { Mismatch }
 
-import ./clients { Client, Problem, Step, Texts, steps }
+import ./clients { Client }
+import ./texts { Problem, Texts, letter_bench, steps }
 
 // Each event has its time, in milliseconds.
 type Pushes = List<(Int, Event<Text, Problem>)>
@@ -96,8 +96,7 @@ test "closing a document starts its save at once" {
 }
 
 test "a bench sees the held value at the completion, and not when the window would close" {
-  legend: List<(Char, Text)> = [('a', "a"), ('b', "b")]
-  var bench = Bench<Text, Problem, Step>.new(Notation.new(10ms, legend))
+  var bench = letter_bench()
   throttled = bench.hot("a-b-|").throttle(100ms, :trailing)
   expect bench.check(throttled, "----(b|)", steps) succeeds
   expect bench.check(throttled, "----------(b|)", steps) fails Mismatch { .. }

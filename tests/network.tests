@@ -3,8 +3,9 @@ import runtime
 import sim
 import tasks
 
-import ./clients { Client, Texts }
+import ./clients { Client }
 import ./numbers { NumberEvent, NumberNetwork, Numbers, Step, events, steps }
+import ./texts { Texts }
 
 test "values flow through filter, map and scan" {
   var network = NumberNetwork.new()

@@ -1,19 +1,14 @@
 // The bench as the server.
 
-import reactive/benches { Bench, Mismatch, StillRunning, WrongRequest }
-import reactive/timelines { BadTimeline, Notation }
+import reactive/benches { Mismatch, StillRunning, WrongRequest }
+import reactive/timelines { BadTimeline }
 
-import ./clients { Problem, Step, Texts, steps }
 import ./numbers { Numbers }
-
-fn new_bench(overtime: Size = 100) -> Bench<Text, Problem, Step> {
-  legend: List<(Char, Text)> = [('a', "to"), ('b', "tomato"), ('A', "old"), ('B', "red")]
-  Bench.new(Notation.new(100ms, legend, [('#', :down), ('%', :slow)]), overtime)
-}
+import ./texts { Texts, search_bench, steps }
 
 // What the bench says is wrong with the search box's requests, if anything.
 fn complaint(output: Str, requests: [(Text, Str)]) -> Text? {
-  var bench = new_bench()
+  var bench = search_bench()
   search = bench.hot("a---b").debounce(300ms).switch_map(:ask)
   bench.check(search, output, steps, requests) catch WrongRequest(wrong) { return "{wrong}" }
   none
@@ -50,18 +45,21 @@ test "a reply that's drawn before its request really starts is blamed on the sta
 }
 
 test "a check that lists no requests expects none" {
-  expect new_bench().check(Texts.request("to"), "", steps) fails WrongRequest { request: 0, .. }
+  expect search_bench().check(Texts.request("to"), "", steps) fails WrongRequest { request: 0, .. }
   late = Texts.timer(1h, "to").switch_map(:ask)
-  expect new_bench().check_all([(late, "")], steps) fails WrongRequest { request: 0, .. }
+  expect search_bench().check_all([(late, "")], steps) fails WrongRequest { request: 0, .. }
 }
 
 test "the replies are still compared with the output" {
-  expect new_bench().check(Texts.request("to"), "-B", steps, [("to", "^A")]) fails Mismatch { .. }
-  expect new_bench().check(Texts.request("to"), "-#", steps, [("to", "^#")]) succeeds
+  expect search_bench().check(Texts.request("to"), "-B", steps, [("to", "^A")]) fails Mismatch {
+    ..,
+  }
+
+  expect search_bench().check(Texts.request("to"), "-#", steps, [("to", "^#")]) succeeds
 }
 
 test "within a frame, replies come after hot inputs and before leaving, oldest request first" {
-  var bench = new_bench()
+  var bench = search_bench()
   late = Texts.timer(100ms, "tomato").switch_map(:ask)
   stream = Texts.merge([late, Texts.request("to"), bench.hot("--a")])
   requests: List<(Text, Str)> = [("to", "^-(AA!)"), ("tomato", "-^(B!)")]
@@ -71,13 +69,13 @@ test "within a frame, replies come after hot inputs and before leaving, oldest r
 test "a request that a reply starts can be answered in the same frame" {
   saves = Texts.of(["to", "tomato"]).queue_map(:ask, 1)
   requests: List<(Text, Str)> = [("to", "^-(A|)"), ("tomato", "--(^B|)")]
-  expect new_bench().check(saves, "--(AB|)", steps, requests) succeeds
+  expect search_bench().check(saves, "--(AB|)", steps, requests) succeeds
 }
 
 test "a reply in the frame that a timeout ends in is too late" {
   request = Texts.request("to").timeout(200ms, :slow)
-  expect new_bench().check(request, "--%", steps, [("to", "^-(A!)")]) succeeds
-  expect new_bench().check(request, "--%", steps, [("to", "^-|")]) fails WrongRequest { .. }
+  expect search_bench().check(request, "--%", steps, [("to", "^-(A!)")]) succeeds
+  expect search_bench().check(request, "--%", steps, [("to", "^-|")]) fails WrongRequest { .. }
 }
 
 test "a start or a cancel between frames isn't as drawn" {
@@ -86,18 +84,18 @@ test "a start or a cancel between frames isn't as drawn" {
     Texts.timer(100ms, "to").switch_map(:ask).timeout(250ms, :slow),
   )
 
-  expect new_bench().check(request, "--%", steps, [("to", "-^!")]) fails WrongRequest { .. }
+  expect search_bench().check(request, "--%", steps, [("to", "-^!")]) fails WrongRequest { .. }
 }
 
 test "several subscribers' requests are listed together" {
-  var bench = new_bench()
+  var bench = search_bench()
   shared = bench.share(Texts.request("to"))
   cases: List<(Texts, Str)> = [(shared, "-A!"), (shared, "-A-!"), (shared, "----^B|")]
   expect bench.check_all(cases, steps, [("to", "^A-!"), ("to", "----^B|")]) succeeds
 }
 
 test "overtime counts from the last start or cancel that's drawn" {
-  bench = new_bench(overtime: 0)
+  bench = search_bench(overtime: 0)
   late = Texts.timer(300ms, "to").switch_map(:ask)
   expect bench.check(late, "", steps, [("to", "---^")]) succeeds
 
@@ -107,7 +105,7 @@ test "overtime counts from the last start or cancel that's drawn" {
 }
 
 test "a request's timeline has to be readable" {
-  expect new_bench().check(Texts.request("to"), "", steps, [("to", "^x")]) fails BadTimeline {
+  expect search_bench().check(Texts.request("to"), "", steps, [("to", "^x")]) fails BadTimeline {
     flaw: :unknown_symbol,
     ..,
   }

@@ -1,35 +1,15 @@
 // A check that's bound to fail stops early, so a stream that keeps growing can't hold up its
 // report.
 
-import reactive { Answer, Stream }
-import reactive/benches { Bench, Mismatch, WrongRequest }
-import reactive/timelines { Notation }
+import reactive/benches { Mismatch, WrongRequest }
 
 import ./numbers { Numbers }
-
-type Step = tick | fork | ask
-type Texts = Stream<Text, Text, Step>
-
-fn steps(step: Step, values: [Text]) -> Answer<Text, Text, Step> {
-  match step {
-    :tick => :stream(ticks())
-    :fork => :stream(Texts.merge([poll(), poll()]).start_with("a"))
-    :ask => :stream(Texts.request(values[0]))
-  }
-}
-
-fn ticks() -> Texts { Texts.interval(10ms, "a") }
-fn poll() -> Texts { Texts.timer(10ms, "a").switch_map(:fork) }
-
-fn new_bench() -> Bench<Text, Text, Step> {
-  legend: List<(Char, Text)> = [('a', "a")]
-  Bench.new(Notation.new(10ms, legend))
-}
+import ./texts { Texts, forking_poll, letter_bench, steps, ticks }
 
 test "a stream that gains a ticker with each tick is reported at once" {
   growing = ticks().queue_map(:tick, 1_000_000)
-  expect new_bench().check(growing.take_first(1), "--(a|)", steps) succeeds
-  expect new_bench().check(growing, "--(a|)", steps) fails Mismatch {
+  expect letter_bench().check(growing.take_first(1), "--(a|)", steps) succeeds
+  expect letter_bench().check(growing, "--(a|)", steps) fails Mismatch {
     difference: "expected complete at 20ms, but got next(a) at 30ms",
     actual: "--a(aa)(aaa)(aaaa)(aa)…",
     ..,
@@ -37,20 +17,20 @@ test "a stream that gains a ticker with each tick is reported at once" {
 }
 
 test "a poll that starts itself twice is reported at once" {
-  expect new_bench().check(poll(), "-a(aa!)", steps) succeeds
-  expect new_bench().check(poll(), "-(a|)", steps) fails Mismatch {
+  expect letter_bench().check(forking_poll(), "-a(aa!)", steps) succeeds
+  expect letter_bench().check(forking_poll(), "-(a|)", steps) fails Mismatch {
     difference: "expected complete at 10ms, but got next(a) at 20ms",
     actual: "-a(aa)(aaaa)(aaaaa)…",
     ..,
   }
 
-  cases: List<(Texts, Str)> = [(Texts.timer(10ms, "a"), "-(a|)"), (poll(), "-(a|)")]
-  expect new_bench().check_all(cases, steps) fails Mismatch { case: 1, .. }
+  cases: List<(Texts, Str)> = [(Texts.timer(10ms, "a"), "-(a|)"), (forking_poll(), "-(a|)")]
+  expect letter_bench().check_all(cases, steps) fails Mismatch { case: 1, .. }
 }
 
 test "requests that keep multiplying are reported at once" {
-  asking = poll().queue_map(:ask, 1_000_000)
-  expect new_bench().check(asking, "", steps, [("a", "-^")]) fails WrongRequest {
+  asking = forking_poll().queue_map(:ask, 1_000_000)
+  expect letter_bench().check(asking, "", steps, [("a", "-^")]) fails WrongRequest {
     request: 1,
     difference: "expected no more requests, but got one for a at 20ms",
   }
@@ -58,13 +38,13 @@ test "requests that keep multiplying are reported at once" {
 
 test "a check that stops early reports an extra request only if it has seen it" {
   soon = Texts.merge([ticks(), Texts.timer(50ms, "a").switch_map(:ask)])
-  expect new_bench().check(soon, "-a", steps) fails WrongRequest {
+  expect letter_bench().check(soon, "-a", steps) fails WrongRequest {
     request: 0,
     difference: "expected no more requests, but got one for a at 50ms",
   }
 
   late = Texts.merge([ticks(), Texts.timer(1s, "a").switch_map(:ask)])
-  expect new_bench().check(late, "-a", steps) fails Mismatch {
+  expect letter_bench().check(late, "-a", steps) fails Mismatch {
     difference: "expected nothing more, but got next(a) at 20ms",
     ..,
   }
@@ -89,7 +69,7 @@ test "a subscriber that has left stops the check only if it had more than its sk
 }
 
 test "a check still waits for a value that's only late" {
-  expect new_bench().check(Texts.timer(1h, "a"), "-(a|)", steps) fails Mismatch {
+  expect letter_bench().check(Texts.timer(1h, "a"), "-(a|)", steps) fails Mismatch {
     difference: "expected next(a) at 10ms, but got next(a) at 3600s",
     ..,
   }

@@ -1,5 +1,6 @@
-import ./clients { Client, Texts }
+import ./clients { Client }
 import ./numbers { NumberNetwork, Numbers, new_bench, steps }
+import ./texts { Texts }
 
 test "a timeout counts from its start, and then from each value" {
   var bench = new_bench()
