@@ -21,6 +21,17 @@ fn panic_from_answer(stream: Numbers, answer: Answer<Int, Problem, Step>) -> Tex
   })
 }
 
+test "the wrong kind of answer panics, and says which kind was needed" {
+  message = panic_from(() => {
+    var network = NumberNetwork.new()
+    input = network.input()
+    _ = network.subscribe(input.stream().filter(:plus(1)), steps)
+    network.push(input, 1, steps)
+  })
+
+  expect message == "a step for filter or filter_changes must answer :keep or :error"
+}
+
 test "a map, a scan and a combination refuse any other step's answer" {
   two = Numbers.of([1, 2])
   stream =
@@ -46,6 +57,16 @@ test "a queueing map refuses any other step's answer" {
   stream = Numbers.of([1]).queue_map(:improvised, 1)
   expect panic_from_answer(stream, each(Answer<Int, Problem, Step>.value(1), :keep(true)))
     == "a step for queue_map must answer :stream or :error"
+}
+
+test "a share can't feed itself" {
+  message = panic_from(() => {
+    var network = NumberNetwork.new()
+    shared = network.share(Numbers.of([1]).switch_map(:improvised))
+    _ = network.subscribe(shared, (_, _) => :stream(shared))
+  })
+
+  expect message == "a shared stream can only switch to shared streams that were made before it"
 }
 
 test "a share's queueing map can't start that share, or a newer one" {

@@ -1,7 +1,4 @@
 import reactive { InputEnded }
-import runtime
-import sim
-import tasks
 
 import ./clients { Client }
 import ./numbers { NumberEvent, NumberNetwork, Numbers, Step, events, steps }
@@ -105,19 +102,6 @@ test "a copy has its own timers, requests and orders" {
   expect snapshot.heard(subscriber) == ["error(slow) at 100"]
   expect snapshot.orders() == ["start R1 1 at 0", "cancel R1 at 100"]
   expect not snapshot.reply(1s, 1, :next("7"))
-}
-
-test "the wrong kind of answer panics, and says which kind was needed" {
-  sim.allow_panics(1)
-  expect tasks.isolated(() => {
-    var network = NumberNetwork.new()
-    input = network.input()
-    _ = network.subscribe(input.stream().filter(:sum), steps)
-    network.push(input, 1, steps)
-  }) fails tasks.StopReport { .. }
-
-  expect runtime.last_stop()?.message
-    == "a step for filter or filter_changes must answer :keep or :error"
 }
 
 test "streams are equal if they were described in the same way" {

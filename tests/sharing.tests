@@ -1,7 +1,3 @@
-import runtime
-import sim
-import tasks
-
 import ./numbers { NumberNetwork, Numbers, events, new_bench, steps }
 
 test "a shared upstream runs its step once for each event, however many subscribe" {
@@ -108,16 +104,4 @@ test "a share can switch to an older one" {
   inner = bench.share(bench.hot("-1-2"))
   outer = bench.share(bench.hot("0-5-").switch_map(:offset(inner)))
   bench.check(outer, "-1-7", steps)
-}
-
-test "a share can't feed itself" {
-  sim.allow_panics(1)
-  expect tasks.isolated(() => {
-    var network = NumberNetwork.new()
-    shared = network.share(Numbers.of([1]).switch_map(:improvised))
-    _ = network.subscribe(shared, (_, _) => :stream(shared))
-  }) fails tasks.StopReport { .. }
-
-  expect runtime.last_stop()?.message
-    == "a shared stream can only switch to shared streams that were made before it"
 }
