@@ -1,8 +1,8 @@
-// Checks that later bursts reuse the spare room that earlier ones left in a network. It has a
-// script of its own because peak memory is measured for the whole process.
+// Checks that later bursts reuse the spare room that earlier ones left in a network.
 
 import reactive { Answer, Network, Stream }
-import unix
+
+import ./helpers/measures { TooLarge, peak_megabytes }
 
 const burst_size = 50_000
 
@@ -29,13 +29,6 @@ fn burst(edit network: NumberNetwork) {
   for subscriber in network.notified() { _ = network.collect(subscriber) }
 }
 
-fn peak_megabytes() -> Int {
-  :ok(_, _, bytes) = Process.resource_usage() else panic("couldn't measure memory")
-  bytes / 1_000_000
-}
-
-data KeepsGrowing {}
-
 fn main() {
   var network = NumberNetwork.new()
   for _ in 0..5 { burst(edit network) }
@@ -43,5 +36,5 @@ fn main() {
   for _ in 5..40 { burst(edit network) }
   late = peak_megabytes()
   Console.print("peak after 5 bursts: {early} MB, and after 40: {late} MB")
-  if late > early + early / 10 { fail KeepsGrowing {} }
+  if late > early + early / 10 { fail TooLarge { name: "40 bursts", megabytes: late } }
 }

@@ -3,6 +3,8 @@
 import random
 import reactive { Answer, Network, Notification, Stream }
 
+import ./helpers/measures { check_time, time_limit }
+
 const round_count = 200_000
 
 // The ways for one round to lead to the next at once.
@@ -47,37 +49,29 @@ fn countdown(from: Int, links: [Link]) -> Numbers {
   rest.start_with(from)
 }
 
-data TooSlow { name: Text }
-data WrongOutput { name: Text }
-
-fn time(name: Str, stream: Numbers) {
+fn counts_all_the_way_down(links: [Link]) -> Bool {
   var network = Network<Int, Text, Step>.new()
-  started = Clock.monotonic()
+  deadline = Clock.monotonic() + time_limit
 
   // A loop that has slowed down could take hours, so its step fails it once the time is up.
-  subscriber = network.subscribe(stream, (step, values) => {
-    if Clock.monotonic() - started < 10s { steps(step, values) } else { :error("too slow") }
+  subscriber = network.subscribe(countdown(round_count, links), (step, values) => {
+    if Clock.monotonic() < deadline { steps(step, values) } else { :error("too slow") }
   })
-
-  taken = Clock.monotonic() - started
-  heard = network.collect(subscriber)
-  Console.print("{name}: {heard.size} notifications in {taken.ms()} ms")
-  if taken >= 10s { fail TooSlow { name } }
 
   expected = List.filled_by(round_count + 1, index => Notification<Int, Text> {
     at: 0s,
     event: if index < round_count { :next(round_count - index) } else { :complete },
   })
 
-  if heard != expected { fail WrongOutput { name } }
+  network.collect(subscriber) == expected
 }
 
 fn main() {
-  for link in Link.all { time(link.name, countdown(round_count, [link])) }
+  for link in Link.all { check_time(link.name, () => counts_all_the_way_down([link])) }
 
   var rng = random.new(1)
   for _ in 0..10 {
     links = List.filled_by(4, _ => Link.all[rng.below(Link.all.size)])
-    time("{links}", countdown(round_count, links))
+    check_time("{links}", () => counts_all_the_way_down(links))
   }
 }

@@ -1,7 +1,8 @@
 // Hands a large value to many listeners that don't keep it, and checks the program's peak memory.
 
 import reactive { Answer, Event, Network, Notification, Stream }
-import unix
+
+import ./helpers/measures { TooLarge, WrongOutput, peak_megabytes }
 
 const listener_count = 10_000
 const letter_count = 100_000
@@ -78,14 +79,10 @@ fn reaches_all(message: Str, route: Route, use: Use, is_merged: Bool) -> Bool {
   heard.count(notification => notification.event == :next("short")) == listener_count
 }
 
-data TooLarge { name: Text, megabytes: Int }
-data WrongOutput { name: Text }
-
 // The peak is the whole process's, so the first run that's over the limit is the one to blame.
 fn measure<E>(name: Str, is_right: fn() -> Bool fails E) {
   if not is_right() { fail WrongOutput { name } }
-  :ok(_, _, bytes) = Process.resource_usage() else panic("couldn't measure memory")
-  megabytes = bytes / 1_000_000
+  megabytes = peak_megabytes()
   Console.print("{name}: {megabytes} MB")
   if megabytes >= most_megabytes { fail TooLarge { name, megabytes } }
 }

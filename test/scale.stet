@@ -3,6 +3,8 @@
 import random
 import reactive { Answer, Event, Network, Stream }
 
+import ./helpers/measures { check_time }
+
 const size = 200_000
 
 type Step = add_one | ask | first | later | poll | report | retry
@@ -142,34 +144,26 @@ fn many_timeouts() -> Bool {
     and network.collect(subscriber).map(heard => heard.event) == [:error("slow")]
 }
 
-data TooSlow { name: Text }
-data WrongOutput { name: Text }
-
-fn time<E>(name: Str, is_right: fn() -> Bool fails E) {
-  started = Clock.monotonic()
-  if not is_right() { fail WrongOutput { name } }
-  taken = Clock.monotonic() - started
-  Console.print("{name}: {taken.ms()} ms")
-  if taken >= 10s { fail TooSlow { name } }
-}
-
 fn main() {
-  time("{size} values through four operators", busy_pipeline)
-  time("a chain of {size} operators", long_chain)
-  time("{size} streams combined", wide_combination)
-  time("{size} values delayed together", long_backlog)
-  time("{size} nested switches", deep_nesting)
-  time("{size} polls that each send a value", long_poll)
-  time("{size} retries that each send a value", long_retry)
-  time("{size} subscribers to one share", large_audience)
-  time("{size} throttles that finish at once", () => mass_finish(3s, 3s))
-  time("{size} throttles that finish a window after their last value", () => mass_finish(1.5s, 2s))
-  time("{size} requests open at once", () => completes_each(queued_requests(size)))
-  time("{size} requests one at a time", () => completes_each(queued_requests(1)))
-  time("{size} requests merged", () => {
+  check_time("{size} values through four operators", busy_pipeline)
+  check_time("a chain of {size} operators", long_chain)
+  check_time("{size} streams combined", wide_combination)
+  check_time("{size} values delayed together", long_backlog)
+  check_time("{size} nested switches", deep_nesting)
+  check_time("{size} polls that each send a value", long_poll)
+  check_time("{size} retries that each send a value", long_retry)
+  check_time("{size} subscribers to one share", large_audience)
+  check_time("{size} throttles that finish at once", () => mass_finish(3s, 3s))
+  check_time(
+    "{size} throttles that finish a window after their last value",
+    () => mass_finish(1.5s, 2s),
+  )
+  check_time("{size} requests open at once", () => completes_each(queued_requests(size)))
+  check_time("{size} requests one at a time", () => completes_each(queued_requests(1)))
+  check_time("{size} requests merged", () => {
     completes_each(Numbers.merge(List.filled_by(size, value => Numbers.request(value))))
   })
 
-  time("{size} requests cancelled together", mass_cancel)
-  time("{size} requests that time out and are retried", many_timeouts)
+  check_time("{size} requests cancelled together", mass_cancel)
+  check_time("{size} requests that time out and are retried", many_timeouts)
 }
