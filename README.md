@@ -245,7 +245,7 @@ Each of these panics: the wrong kind of answer, a negative wait or count, an int
 - Every operator, sharing, requests' orders and replies, and the order of simultaneous events are compared, on random networks, with a model that has no timers or queues (tests/model.tests). Its ticks run from a microsecond to a century.
 - Random networks also check that more subscribers to a share run no more steps, that each request gets a start and then its ending or one cancel, that sleeping until `next_due()` misses nothing (tests/rules.tests), and that after each call the engine holds just what its live subscriptions need (core/engine.tests).
 - Random loops check that finished rounds are freed, and a queue of requests that nothing is kept of those that are over (core/engine.tests).
-- The bench is tried on random drawings, where any one slip in any case has to be blamed on that case, and a mismatch has to draw what was really sent. Random checks also have to stop the clock in just the right frame, and stopping early must never change whether one passes (tests/drawings.tests).
+- The bench is tried on random drawings, where any one slip in any case has to be blamed on that case, and a mismatch has to draw what was really sent. Random checks also have to stop the clock in just the right frame, and stopping early must never change whether one passes (tests/bench/random_drawings.tests).
 - The whole loop above is run on random streams and news, and has to carry out every order and show every notification before it waits or ends (tests/readme.tests).
 - test/scale.stet runs networks of 200,000 operators, subscribers, rounds or requests, each within 10 seconds.
 - test/loops.stet runs loops of 200,000 rounds with no wait, through switches, queues, merges, fallbacks and retries, each within 10 seconds.

@@ -4,8 +4,8 @@
 import random { Rng }
 
 import /reactive { Answer }
-import /tests/numbers { NumberEvent, NumberNetwork, Numbers, Problem, Step, at, steps }
-import /tests/worlds { Run, random_world, worlds_per_seed }
+import /tests/helpers/numbers { NumberEvent, NumberNetwork, Numbers, Problem, Step, at, steps }
+import /tests/helpers/worlds { Run, random_world, worlds_per_seed }
 
 type NumberEngine = Engine<Int, Problem, Step>
 

@@ -1,6 +1,6 @@
 import reactive { ClockWentBack }
 
-import ./numbers { NumberNetwork, Numbers, at, events, steps }
+import ./helpers/numbers { NumberNetwork, Numbers, at, events, steps }
 
 test "a jump stamps each notification with the time that it was due" {
   var network = NumberNetwork.new()

@@ -1,4 +1,4 @@
-import ./numbers { Numbers, new_bench, steps }
+import ./helpers/numbers { Numbers, new_bench, steps }
 
 test "filter_changes compares with the last value sent, so it notices a slow drift" {
   var bench = new_bench()

@@ -3,8 +3,8 @@
 import reactive { Edge, Event, Subscriber }
 import reactive/benches { Mismatch }
 
-import ./clients { Client }
-import ./texts { Problem, Texts, letter_bench, steps }
+import ./helpers/clients { Client }
+import ./helpers/texts { Problem, Texts, letter_bench, steps }
 
 // Each event has its time, in milliseconds.
 type Pushes = List<(Int, Event<Text, Problem>)>

@@ -1,4 +1,4 @@
-import ./numbers { Numbers, new_bench, steps }
+import ./helpers/numbers { Numbers, new_bench, steps }
 
 test "merge interleaves its streams, and completes with the last" {
   var bench = new_bench()

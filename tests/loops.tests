@@ -1,7 +1,7 @@
 // Streams that loop with no wait. test/loops.stet times long ones, and core/engine.tests checks
 // that a loop keeps nothing of the rounds that are over.
 
-import ./numbers { NumberNetwork, Numbers, at, countdown, new_bench, steps }
+import ./helpers/numbers { NumberNetwork, Numbers, at, countdown, new_bench, steps }
 
 test "a loop with no wait runs to its end before the next stream of a merge starts" {
   merged = Numbers.merge([countdown(3), Numbers.of([9]), countdown(2)])

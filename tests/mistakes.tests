@@ -5,7 +5,7 @@ import runtime
 import sim
 import tasks
 
-import ./numbers { NumberNetwork, Numbers, Problem, Step, steps }
+import ./helpers/numbers { NumberNetwork, Numbers, Problem, Step, steps }
 
 // The message that it panics with, or none if it returns.
 fn panic_from(mistake: fn()) -> Text? {

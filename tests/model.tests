@@ -4,8 +4,8 @@
 import random
 import reactive { Edge, Notification, Order, Period }
 
-import ./numbers { NumberEvent, Problem, Step, steps }
-import ./worlds { Plan, Run, World, input_count, random_world, worlds_per_seed }
+import ./helpers/numbers { NumberEvent, Problem, Step, steps }
+import ./helpers/worlds { Plan, Run, World, input_count, random_world, worlds_per_seed }
 
 test "the network agrees with the model" (seed: u64) { compare_worlds(seed, share_count: 0) }
 

@@ -1,8 +1,8 @@
 import reactive { InputEnded }
 
-import ./clients { Client }
-import ./numbers { NumberEvent, NumberNetwork, Numbers, Step, events, steps }
-import ./texts { Texts }
+import ./helpers/clients { Client }
+import ./helpers/numbers { NumberEvent, NumberNetwork, Numbers, Step, events, steps }
+import ./helpers/texts { Texts }
 
 test "values flow through filter, map and scan" {
   var network = NumberNetwork.new()

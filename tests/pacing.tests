@@ -1,6 +1,6 @@
 import reactive { Edge, Notification }
 
-import ./numbers { NumberNetwork, Numbers, Problem, new_bench, steps }
+import ./helpers/numbers { NumberNetwork, Numbers, Problem, new_bench, steps }
 
 // Each input is tried hot and cold, since the two reach an operator in different ways.
 fn check_debounce(input: Str, output: Str) {

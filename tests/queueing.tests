@@ -1,9 +1,9 @@
 import random
 import reactive { Event }
 
-import ./clients { Client }
-import ./numbers { NumberNetwork, Numbers, new_bench, steps }
-import ./texts { Problem, Texts }
+import ./helpers/clients { Client }
+import ./helpers/numbers { NumberNetwork, Numbers, new_bench, steps }
+import ./helpers/texts { Problem, Texts }
 
 fn four_saves() -> Texts { Texts.of(["a", "b", "c", "d"]).queue_map(:ask, 2) }
 

@@ -1,7 +1,7 @@
 import reactive { Event, Order }
 
-import ./clients { Client }
-import ./texts { Problem, Texts, steps }
+import ./helpers/clients { Client }
+import ./helpers/texts { Problem, Texts, steps }
 
 test "a switch cancels its request before it starts the next, and a late reply isn't heard" {
   var client = Client {}

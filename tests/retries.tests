@@ -1,6 +1,6 @@
-import ./clients { Client }
-import ./numbers { new_bench, steps }
-import ./texts { Texts }
+import ./helpers/clients { Client }
+import ./helpers/numbers { new_bench, steps }
+import ./helpers/texts { Texts }
 
 fn patient_request() -> Texts {
   Texts.request("q").timeout(100ms, :slow).retry([50ms, 200ms])

@@ -2,7 +2,7 @@
 
 import random
 
-import ./worlds { Run, input_count, random_world, worlds_per_seed }
+import ./helpers/worlds { Run, input_count, random_world, worlds_per_seed }
 
 test "one jump of the clock does just what small steps do" (seed: u64) {
   var rng = random.new(seed)

@@ -1,4 +1,4 @@
-import ./numbers { NumberNetwork, Numbers, events, new_bench, steps }
+import ./helpers/numbers { NumberNetwork, Numbers, events, new_bench, steps }
 
 test "a shared upstream runs its step once for each event, however many subscribe" {
   subscriber_count = each(1, 2, 50)

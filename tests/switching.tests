@@ -1,4 +1,4 @@
-import ./numbers { NumberNetwork, Numbers, new_bench, steps }
+import ./helpers/numbers { NumberNetwork, Numbers, new_bench, steps }
 
 test "switch_map abandons the old inner stream" {
   var bench = new_bench()

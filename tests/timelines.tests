@@ -1,6 +1,6 @@
 import reactive/timelines { BadSymbol, BadTimeline, Flaw, Notation, Timeline }
 
-import ./numbers { NumberEvent, Problem, at, digits }
+import ./helpers/numbers { NumberEvent, Problem, at, digits }
 
 test "each symbol, dash or group takes one frame, and a space takes none" {
   timeline = digits().read("-1 (2 3)[100]4#")

@@ -1,6 +1,6 @@
-import ./clients { Client }
-import ./numbers { NumberNetwork, Numbers, new_bench, steps }
-import ./texts { Texts }
+import ./helpers/clients { Client }
+import ./helpers/numbers { NumberNetwork, Numbers, new_bench, steps }
+import ./helpers/texts { Texts }
 
 test "a timeout counts from its start, and then from each value" {
   var bench = new_bench()

@@ -4,7 +4,7 @@
 import random { Rng }
 import reactive/benches { Bench, Mismatch, StillRunning, WrongRequest }
 
-import ./numbers { Numbers, Problem, Step, new_bench, steps }
+import ../helpers/numbers { Numbers, Problem, Step, new_bench, steps }
 
 const frame_count = 6
 

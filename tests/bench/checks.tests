@@ -1,7 +1,7 @@
 import reactive/benches { Bench, Mismatch, StillRunning }
 import reactive/timelines { BadTimeline, Notation }
 
-import ./numbers { Numbers, Problem, Step, digits, new_bench, steps }
+import ../helpers/numbers { Numbers, Problem, Step, digits, new_bench, steps }
 
 test "a check passes when the stream sends what's drawn, and can be run again" {
   var bench = new_bench()

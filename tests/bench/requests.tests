@@ -3,8 +3,8 @@
 import reactive/benches { Mismatch, StillRunning, WrongRequest }
 import reactive/timelines { BadTimeline }
 
-import ./numbers { Numbers }
-import ./texts { Texts, search_bench, steps }
+import ../helpers/numbers { Numbers }
+import ../helpers/texts { Texts, search_bench, steps }
 
 // What the bench says is wrong with the search box's requests, if anything.
 fn complaint(output: Str, requests: [(Text, Str)]) -> Text? {

@@ -3,8 +3,8 @@
 
 import reactive/benches { Mismatch, WrongRequest }
 
-import ./numbers { Numbers }
-import ./texts { Texts, forking_poll, letter_bench, steps, ticks }
+import ../helpers/numbers { Numbers }
+import ../helpers/texts { Texts, forking_poll, letter_bench, steps, ticks }
 
 test "a stream that gains a ticker with each tick is reported at once" {
   growing = ticks().queue_map(:tick, 1_000_000)
