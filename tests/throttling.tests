@@ -1,10 +1,64 @@
-// When a throttled stream ends.
+// Which values a throttle sends, and then how its stream ends.
 
 import reactive { Edge, Event, Subscriber }
 import reactive/benches { Mismatch }
 
 import ./helpers/clients { Client }
+import ./helpers/gaps { Gap, Span, paced }
+import ./helpers/numbers { new_bench }
 import ./helpers/texts { Problem, Texts, letter_bench, steps }
+
+// Each input is tried hot and cold, since the two reach an operator in different ways.
+fn check_throttle(edge: Edge, input: Str, output: Str) {
+  var bench = new_bench()
+  for source in [bench.hot(input), bench.cold(input)] {
+    bench.check(source.throttle(30ms, edge), output, numbers.steps)
+  }
+}
+
+test "each throttle edge picks its own values from a window" {
+  input = "12-----345678---|"
+  check_throttle(:leading, input, " 1------3--6-----|")
+  check_throttle(:trailing, input, "---2------5--8--|")
+  check_throttle(:both, input, "    1--2---3--5--8--|")
+}
+
+test "a throttle is leading unless you say otherwise" {
+  var bench = new_bench()
+  bench.check(bench.hot("12--3|").throttle(30ms), "1---3|", numbers.steps)
+}
+
+test "a lone value is sent once, whatever the edge" {
+  check_throttle(:leading, "1----|", "1----|")
+  check_throttle(:trailing, "1----|", "---1-|")
+  check_throttle(:both, "1----|", "1----|")
+}
+
+test "throttled values never crowd, repeat or go stale" (gaps: List<Gap>, span: Span, edge: Edge) {
+  window = span * 1us
+  (pushed, heard) = paced(gaps, input => input.throttle(window, edge))
+  for index, (value, time) in heard {
+    expect pushed[value] <= time <= pushed[value] + window
+    if heard.get(index - 1) is some((last_value, last_time)) {
+      expect time - last_time >= window and value > last_value
+    }
+  }
+
+  expect heard.is_empty() == gaps.is_empty()
+  if edge != :leading { expect (heard.last()?.0 else -1) == gaps.size - 1 }
+}
+
+test "completion sends a trailing value as soon as the spacing allows, and an error discards it" {
+  check_throttle(:leading, "12|", "1-|")
+  check_throttle(:trailing, "12|", "--(2|)")
+  check_throttle(:trailing, "1---2|", "---1--(2|)")
+  check_throttle(:trailing, "1---2-|", "---1--(2|)")
+  check_throttle(:trailing, "1----2-|", "---1---(2|)")
+  check_throttle(:trailing, "1--(2|)", "---1--(2|)")
+  check_throttle(:both, "12|", "1--(2|)")
+  check_throttle(:both, "1|", "1|")
+  check_throttle(:both, "12#", "1-#")
+}
 
 // Each event has its time, in milliseconds.
 type Pushes = List<(Int, Event<Text, Problem>)>
@@ -100,4 +154,24 @@ test "a bench sees the held value at the completion, and not when the window wou
   throttled = bench.hot("a-b-|").throttle(100ms, :trailing)
   expect bench.check(throttled, "----(b|)", steps) succeeds
   expect bench.check(throttled, "----------(b|)", steps) fails Mismatch { .. }
+}
+
+test "completion only hurries a throttle's last value, and never loses or crowds it" (
+  gaps: List<Gap>,
+  span: Span,
+  edge: Edge,
+) {
+  window = span * 1us
+  (pushed, unhurried) = paced(gaps, input => input.throttle(window, edge))
+  for pause in 0..=span {
+    (_, heard) = paced(gaps, input => input.throttle(window, edge), pause * 1us)
+    completed = (pushed.last() else 0s) + pause * 1us
+    expect heard.map(sent => sent.0) == unhurried.map(sent => sent.0)
+    for index, (_, time) in heard {
+      earliest = if index == 0 { 0s } else { heard[index - 1].1 + window }
+      usual = unhurried[index].1
+      expect earliest <= time <= usual
+      expect time == if usual <= completed { usual } else { max(completed, earliest) }
+    }
+  }
 }
