@@ -430,8 +430,8 @@ fn Engine.free_slot(edit self, id: NodeId, slot: Size) {
   if @nodes[id].upstreams.get(slot) is some(moved) { @nodes[moved].target = :node(id, slot) }
 }
 
-// Gives an event to a node's operator, and does what that asks for. Only `send` calls this,
-// but apart from it each has a small proof.
+// Gives an event to a node's operator, and does what that asks for. It's only split from `send`,
+// its one caller, to keep each one's proof small.
 fn Engine.react(
   edit self,
   id: NodeId,
