@@ -1,7 +1,18 @@
 # reactive
-Push-based streams for Stet that run on your clock, with a kit for testing them as text timelines. You describe a stream, subscribe to it, push values in, advance the clock and collect what each subscriber is due. The package reads no clock and does no I/O: to call a server, it gives you orders, and you give it replies.
+This is a Stet package for programs that react to events over time, such as a search box that abandons stale queries, or a monitor that calms and combines noisy sensors. You describe a stream with operators such as `debounce`, `throttle` and `switch_map`, and subscribe to it in a network. Then you push values in, advance the clock and collect the notifications that each subscriber is due.
 
-Add it with `stet add PATH/TO/reactive you/reactive`.
+The package reads no clock and does no I/O. You tell it the time, and when a stream needs a server, it gives you orders and you give it replies. It comes with a kit for testing streams as text timelines. The last three sections say [what's proved](#whats-proved), what's checked as it runs and what's only tested.
+
+## A first program
+Make a project, and add this package to it:
+
+```sh
+stet new search tool empty
+cd search
+stet add PATH/TO/reactive you/reactive
+```
+
+Replace src/main.stet with this search box, and run it with `stet run`. It prints the two lines in its last comment.
 
 ```stet
 import you/reactive { Answer, Network, Stream }
@@ -38,9 +49,13 @@ fn main() {
 }
 ```
 
-All of a network's streams have one value type, so use a variant for several kinds. demo/ has a search box that calls a server, and a greenhouse monitor.
+A network is plain data, so it holds no closures. A tag names each of your custom steps, and you pass the function that carries them out to each call. All of a network's streams have one value type, so use a variant for several kinds.
+
+This folder has two larger programs. `stet run demo/search.stet` runs a search box that calls a server, and `stet run demo/greenhouse.stet` runs a greenhouse monitor.
 
 ## The network
+A network holds everything that's running, and these are its calls.
+
 | Call | What it does |
 |-|-|
 | `input()` | Makes an input. Its `stream()` sends what's pushed in from then on. |
@@ -79,23 +94,34 @@ The sources are `Stream.of(values)`, `empty()`, `failed(error)`, `silent()`, `ti
 | `timeout(wait, error)` | The stream, or that error once `wait` passes with no value | | |
 | `retry(waits)` | The stream, started afresh after each error and the next of the waits | | |
 
+### Edge cases
 - Any step may answer `:error(e)` to fail its stream. The wrong kind of answer panics.
 - An error or an unsubscription discards what a debounce or a throttle holds. Completion makes a debounce send it at once.
 - With `:both`, a trailing value opens the next window, so that the spacing holds.
-- A throttled stream ends when its upstream does. On completion, it first sends any value that it holds, without waiting for its window to close, and it leaves no timer. A `:leading` throttle never holds one.
+- A throttled stream ends when its upstream does, which changes none of the values that it sent before. On completion, it first sends any value that it holds, without waiting for its window to close, and it leaves no timer. A `:leading` throttle never holds one.
 - The one exception keeps throttled values a window apart. If a throttle holds a value, and sent its last less than a window ago, the held value and the completion come just one window after that last. With `:both`, that's so whenever it holds a value. With a trailing throttle of 100ms, "a" at 0ms, "b" at 110ms and completion at 120ms, you hear "a" at 100ms, and "b" and completion at 200ms. So keep advancing the clock while you're subscribed.
 - A debounce, throttle or delay of 0s passes everything straight through, and a retry's wait of 0s starts again at once. A negative wait or count, an interval or timeout of 0s, or a limit below 1, panics.
 - `merge`, `combine_latest` and `switch_map` complete once every stream that they listen to has completed. `combine_latest` also does if a stream completes with no value.
 - `queue_map` abandons nothing. Other values wait in order, and when an inner stream completes, the next one's step runs and its stream starts at once. It completes when its upstream has and nothing runs or waits. Any error fails it, stops the rest and drops what waits, so put `retry` or `recover` on the inner stream. With a limit of 1, it sends saves one after another.
 - `timeout` counts from its start, and then from each value. It stops its upstream when it fails.
 - A value doesn't refill `retry`'s waits. When none is left, the error goes through.
-- To poll or retry without end, wait and then switch to the same stream again, as in `request.recover(Texts.timer(1s, "").switch_map(:retry))`. A `merge`, `start_with`, `switch_map`, `queue_map` or `recover` is dropped once it's only passing one stream on, so finished rounds cost nothing. Any other operator around the next round stays, including `timeout` and `retry`, as does a `recover` that hasn't been used, so put those outside the loop.
-- A loop with no wait, such as paging through a cache, runs all its rounds in one call. Its time grows in step with its rounds, and it holds memory for each until the call returns. One that never ends isn't cut off, so the call never returns, and fills memory.
-- A loop still slows down with every round, whether or not it waits, if its rounds send values and each puts the next through `map`, `filter`, `filter_changes`, `scan`, `take_first`, `debounce`, `throttle`, `delay`, `timeout` or `combine_latest`, or makes it the upstream of a `switch_map` or `queue_map`. Each value then goes through that operator once for every earlier round. Apply it to the whole loop instead, or just to the round's own work.
 - A shared stream may only switch to, or queue, shared streams that were made before it, or the call panics. So no stream can feed itself.
 
+## Loops
+To poll or retry without end, wait and then switch to the same stream again. For example, have the step `:retry` answer with `request.recover(Texts.timer(1s, "").switch_map(:retry))`, and subscribe to that same stream.
+
+**Put other operators around the whole loop, or around a round's own work, and never around the next round.** What a loop costs depends on what each round puts the next one through:
+
+| Around the next round | What it costs |
+|-|-|
+| `merge`, `start_with`, or `recover` with the next round as its fallback. Also `switch_map` or `queue_map` with the next round as its inner stream. | Finished rounds cost nothing, since the operator is dropped once it's only passing one stream on. |
+| `retry`, or a `recover` that hasn't been used. | The operator stays, so the loop holds memory for every round. |
+| `map`, `filter`, `filter_changes`, `scan`, `take_first`, `debounce`, `throttle`, `delay`, `timeout` or `combine_latest`. Also `switch_map` or `queue_map` with the next round as its upstream. | The operator stays, and each value goes through it once for every earlier round. So a loop that sends values also slows down, whether or not it waits. |
+
+A loop with no wait, such as paging through a cache, runs all its rounds in one call. Its time grows in step with its rounds, unless it's in the table's last row, and it holds memory for each until the call returns. One that never ends isn't cut off, so the call never returns, and fills memory.
+
 ## Requests
-Each time that `Stream.request(value)` starts, it opens a request, and you get an order to start it. Do the work, and reply to its number. This is a whole loop for the search box above:
+Each time that `Stream.request(value)` starts, it opens a request, and you get an order to start it. Do the work, and reply to its number. This second program is a search box that runs in real time and calls a server. It replaces the first one in src/main.stet.
 
 ```stet
 import you/reactive { Answer, Network, Order, Stream }
@@ -152,12 +178,38 @@ fn run() {
 }
 ```
 
+To run it, you must add a provider of `Outside` that does your I/O, and a `main` that calls `run` with it. To try it, add `import tasks` as the file's first line, and this stand-in at its end. It types one query, answers it and closes, so the program prints `next(results for tomato)` at about 300ms.
+
+```stet
+type StandIn { news: List<News> = [:typed("tomato")] }
+
+StandIn is Outside {
+  fn start_search(edit self, number: Int, query: Str) {
+    @news.push(:found(number, "results for {query}"))
+  }
+
+  fn cancel_search(self, _number: Int) {}
+
+  fn wait(edit self, at_most: Duration?) -> News {
+    if not @news.is_empty() { return @news.remove(0) }
+    _ = tasks.sleep(at_most else return :closed)
+    :none_yet
+  }
+}
+
+fn main() {
+  with Outside = StandIn {} { run() }
+}
+```
+
 - Collect the orders after anything that runs or stops a stream, including `subscribe`, `advance_to` and `unsubscribe`. Each has its time, `at`.
 - A network never uses a number twice. Later requests have higher ones, with gaps.
 - Completion or an error ends a request, with no cancel. One that's stopped in any other way is cancelled, even in the instant that it started.
 - A switch cancels before it starts. Requests that are stopped together, by one call or one timer with no start in between, are cancelled oldest first. Two timers of the same time are two causes, and their cancels go in the timers' order.
 
 ## Simultaneous events
+These rules settle the order of things that happen at the same time.
+
 1. Timers that are due at some time go off before anything that you do at that time.
 2. A wait ends before an event of the same time reaches it. So with `debounce(30ms)`, two values that are 30ms apart are both sent, and an event that comes just as a timeout ends is too late.
 3. Each event goes all the way downstream before the next is looked at. One that reaches `combine_latest` by two routes arrives twice, and the step sees the state in between.
@@ -165,6 +217,8 @@ fn run() {
 5. A stream that starts while an input or a share is handing out a value doesn't get that value from it, though it may from another running share that the value has yet to reach. A share starts after everything else that its cause sets off, so every route to it hears what it sends at once.
 
 ## Testing with timelines
+A bench checks a stream against timelines, in which time runs from left to right in frames.
+
 | In a timeline | Means |
 |-|-|
 | `-`, `[90]` | An empty frame, or 90 of them |
@@ -173,7 +227,7 @@ fn run() {
 | `^`, `!` | The subscriber comes (by default, in the first frame) or leaves. For a request, it starts or is cancelled |
 | `(ab\|)` | Several of those, in one frame |
 
-Spaces take no time. This tests the example above:
+Spaces take no time. To test the first program, put this in src/main.tests, and run `stet test`:
 
 ```stet
 import you/reactive/benches { Bench }
@@ -194,9 +248,12 @@ A check that's bound to fail may stop sooner. Past the last thing that's drawn, 
 - **One that grows unheard,** as it may behind a filter. Give `Bench.new` a small `overtime`, such as 10. That's how many times a check may advance the clock past the last thing that's drawn, and it's 10,000 by default.
 - **One that grows before the timelines end.** Have its subscriber leave early with `!`, or shorten the timelines, including those of hot inputs, other cases and requests.
 
-The bench also plays the server. List the requests that you expect, in the order that they start, each with its value and a timeline whose events are the replies to send. This tests the search in the loop above:
+The bench also plays the server. List the requests that you expect, in the order that they start, each with its value and a timeline whose events are the replies to send. To test the second program, make this its src/main.tests:
 
 ```stet
+import you/reactive/benches { Bench }
+import you/reactive/timelines { Notation }
+
 test "a newer search cancels the one before" {
   legend: List<(Char, Text)> = [('a', "to"), ('b', "tomato"), ('B', "red")]
   var bench = Bench<Text, Problem, Step>.new(Notation.new(100ms, legend))
@@ -209,45 +266,74 @@ test "a newer search cancels the one before" {
 A missing or extra request, a wrong value, or a start or cancel that isn't as drawn fails the check with `WrongRequest`, which says which one, counting from 0, and how. A check that lists no requests expects none. If the output is wrong too, the request is reported, since that decides which replies were sent.
 
 ## What's proved
-The proofs are for calls that return, and for the value, error and tag types that the package itself uses, such as Int and the demos'. Those of the clock and the bench are for a step function that has no effects.
+`stet prove` proves each statement in this section, and nothing beyond its words. The proofs are for calls that return, and for the value, error and tag types that the package itself uses, such as Int and the demos'. Those of the clock and the bench are for a step function that has no effects.
 
 ### The network
-- **Advancing in one jump or in smaller steps leaves the same network,** with the same notifications, orders and timestamps. Only a step backward is refused (proved.stet). Collecting between the steps is only tested.
-- **Nothing is sent to a subscriber once its stream has completed or failed, or it has unsubscribed.**
-- **`collect` and `unsubscribe` hand over the notifications that are waiting, in order and once,** and `notified` lists just those who have some. That each notification gets there, and stays until then, is only tested.
-- **A share is never fed by two running copies of its upstream.** That it starts and stops at the right times, and hands each event to every subscriber, is only tested.
-- **A switch cuts off the old inner stream before it starts the new one,** and what that stream had left to send is dropped. That each new value brings this about, and that an old stream can't start late, are only tested.
-- **No request starts twice, and none is cancelled twice or without a start.** That a stopped request is cancelled, and that one you've ended isn't, are only partly proved. It's only tested that an unsubscription, a switch or a timeout reaches the request to stop it, and that your completion or error closes it. So is what `collect_orders` gives you: each start and cancel, with its value and time, in order.
-- **`reply_event` says whether the request was open, and changes nothing if it wasn't.** That the reply reaches the request's stream is only tested.
-- **When an operator stops, so does everything that feeds it,** as far as an input or a share. That their timers and memory are freed is only tested.
-- **A value only skips operators that would have passed it on and done nothing else.** The proof is about the destination that the engine keeps for each operator's values. That they're sent there, and that this keeps a loop fast, are only tested.
+- Advancing the clock in one jump, or in smaller steps with no other call between them, leaves the same network, with the same notifications, orders and timestamps. Only a step backward is refused.
+- Nothing is sent to a subscriber once its stream has completed or failed, or it has unsubscribed.
+- `collect` and `unsubscribe` hand over the notifications that are waiting, in order and once. `notified` lists just the subscribers that have some.
+- A share is never fed by two running copies of its upstream.
+- When the network carries out a switch, it cuts off the running inner stream before it starts the new one. What a stopped operator had left to send is discarded.
+- Among the orders that the network records, no request starts twice, and none is cancelled twice or without a start.
+- `reply_event` says whether the request was open, and changes nothing if it wasn't.
+- When an operator stops, so does everything that feeds it, as far as an input or a share.
+- The destination that the network keeps for an operator's values only skips operators that would have passed them on and done nothing else.
 
 ### Single operators
-These are proved of each operator by itself. It's only tested that it gets the waits or the limit that you asked for, that it's given each event and woken on time, and that what it sends is passed on at once.
+These are about each operator by itself, given the events and the times that it's called with.
 
-- **A debounce sends only its newest value, once, after a full quiet period or at completion.**
-- **A throttle sends values at least a window apart.**
-- **At completion, a throttle sends the value that it holds, once, and then completes.** It does so at once, unless that value would come less than a window after its last, and then it waits just until that window is up. That it leaves no timer, and that its earlier values are unaffected, are only tested.
-- **A queueing map never counts more running streams than its limit, and values leave its queue in order, with none skipped.** A value only waits while the count is at the limit. The count is checked against the running streams as each one starts. That each value joins the queue, that its stream starts when it leaves, and when the map ends, are only tested.
-- **A timeout passes each event on, and each value starts its wait again.** Its first wait, and that it fails when a wait ends, are only tested.
-- **At each error, a retry takes its next wait, or passes the error on if none is left.** That it starts again after the wait is only tested.
-- **An operator that's only passing one stream on changes no event,** so a loop can drop it. That only those are dropped, and that the stream takes its place, are only tested.
+- A debounce sends only its newest value, once, after a full quiet period or at completion.
+- A throttle sends values at least a window apart.
+- At completion, a throttle sends the value that it holds, once, and then completes. It does so at once, unless that value would come less than a window after its last, and then it waits just until that window is up.
+- A queueing map never counts more running streams than its limit. A value only waits while the count is at the limit, and values leave its queue in order, with none skipped.
+- A timeout passes each event on, and each value starts its wait again.
+- At each error, a retry takes its next wait, or passes the error on if none is left.
+- An operator that's only passing one stream on changes no event of that stream.
 
-### Timelines and scripts
-- **A bench's check passes exactly when the run that it recorded matches what you drew:** the same notifications, the same requests with the same starts and cancels, and no timer left. Reading the timelines, playing them and recording the run are only tested.
-- **A check with a timer and overtime left only stops once it has recorded more notifications or requests than you drew.** That running on would never have made it pass, and that it stops as soon as it should, are only tested.
-- **The check on a script accepts it exactly when its times are in order from 0s, and nothing follows an ending.** That `Stream.script` applies that check is only tested.
+### Benches and scripts
+- A check passes exactly when the run that it recorded matches the timelines that it read. That means the same notifications, the same requests with the same starts and cancels, and no timer left.
+- A check with a timer and overtime left only stops once it has recorded more notifications or requests than its timelines have.
+- The function that checks a script accepts it exactly when its times are in order from 0s, and nothing follows an ending.
 
 ## What's checked as it runs
-Each of these panics: the wrong kind of answer, a negative wait or count, an interval or timeout of 0s, a limit below 1, a share that switches to or queues one that isn't older, and a throttle that's given an earlier time than before or is closed at the wrong one. So does an operator whose upstreams start out of order, and one that's about to be dropped while it has a second upstream or still uses its values. The proofs of switching, stopping and skipping rely on those two checks. Only a bug in the package could cause the last three panics.
+These mistakes of yours panic:
+- A step gives the wrong kind of answer.
+- A wait or a count is negative, an interval or a timeout is 0s, or a limit is below 1.
+- A share switches to, or queues, a share that isn't older.
+
+These panic too, though only a bug in the package could cause them. The proofs of switching, stopping and skipping rely on the first two.
+- An operator's upstreams start out of order. This also compares a queueing map's count with its running streams, as each one starts.
+- An operator is about to be dropped while it has a second upstream or still uses its values.
+- A throttle is given an earlier time than before, or is closed at the wrong one.
+- A notification is sent to a subscriber that has ended.
 
 ## What's only tested
-- Every operator, sharing, requests' orders and replies, and the order of simultaneous events are compared, on random networks, with a model that has no timers or queues (tests/model.tests). Its ticks run from a microsecond to a century.
-- Random networks also check that more subscribers to a share run no more steps, that each request gets a start and then its ending or one cancel, that sleeping until `next_due()` misses nothing (tests/rules.tests), and that after each call the engine holds just what its live subscriptions need (core/engine.tests).
-- Random loops check that finished rounds are freed, and a queue of requests that nothing is kept of those that are over (core/engine.tests).
-- The bench is tried on random drawings, where any one slip in any case has to be blamed on that case, and a mismatch has to draw what was really sent. Random checks also have to stop the clock in just the right frame, and stopping early must never change whether one passes (tests/bench/random_drawings.tests).
-- The whole loop above is run on random streams and news, and has to carry out every order and show every notification before it waits or ends (tests/readme.tests).
-- test/scale.stet runs networks of 200,000 operators, subscribers, rounds or requests, each within 10 seconds.
-- test/loops.stet runs loops of 200,000 rounds with no wait, through switches, queues, merges, fallbacks and retries, each within 10 seconds.
-- test/memory.stet hands a text of 100 KB to 10,000 listeners that don't keep it, from inputs and shares, within 100 MB.
-- test/bursts.stet checks that repeated bursts of subscribers and requests don't keep adding to a network's memory.
+Everything else on this page is only tested. In particular, the proofs stop short of these things:
+
+| About | It's only tested that |
+|-|-|
+| The clock | Collecting between the steps makes no difference. |
+| Notifications | Each one gets to its subscriber, and stays until it's collected. |
+| Shares | A share starts and stops at the right times, and hands each event to every subscriber. |
+| Switches | Each new value brings a switch about, and an old stream can't start late. |
+| Requests | An unsubscription, a switch or a timeout cancels a request, and your completion or error closes it with no cancel. `collect_orders` gives you each start and cancel, with its value and time, in order. A reply reaches its request's stream. |
+| Stopping | A stopped operator's timers and memory are freed. |
+| Loops | Only operators that pass one stream on are dropped, and that stream takes their place. Values go to the destination that's kept for them, and this keeps a loop fast. |
+| Every operator | It gets the waits or the limit that you asked for, it's given each event and woken on time, and what it sends is passed on at once. |
+| Throttles | Completion leaves no timer, and doesn't affect the earlier values. |
+| Queueing maps | Each value joins the queue, its stream starts when it leaves, and the map ends when it should. |
+| Timeouts | The first wait is right, and the stream fails when a wait ends. |
+| Retries | The stream starts again after the wait. |
+| Benches | Timelines are read and played, and the run is recorded, correctly. A check stops as soon as it should, and running on would never have made it pass. |
+| Scripts | `Stream.script` applies the check on a script. |
+
+`stet test --scripts` runs the tests. Besides examples of each operator, they do the following:
+- They compare every operator, sharing, requests' orders and replies, and the order of simultaneous events, on random networks, with a model that has no timers or queues (tests/model.tests). Its ticks run from a microsecond to a century.
+- On random networks, they check that more subscribers to a share run no more steps, that each request gets a start and then its ending or one cancel, and that sleeping until `next_due()` misses nothing (tests/rules.tests).
+- They check that after each call the engine holds just what its live subscriptions need, and nothing of the rounds or requests that are over (core/engine.tests).
+- They try the bench on random drawings, where any one slip in any case has to be blamed on that case, and a mismatch has to draw what was really sent. Random checks also have to stop the clock in just the right frame, and stopping early must never change whether one passes (tests/bench/random_drawings.tests).
+- They run the second program's loop on random streams and news. It has to carry out every order and show every notification before it waits or ends (tests/readme.tests).
+- They run networks of 200,000 operators, subscribers, rounds or requests, each within 10 seconds (test/scale.stet).
+- They run loops of 200,000 rounds with no wait, through switches, queues, merges, fallbacks and retries, each within 10 seconds (test/loops.stet).
+- They hand a text of 100 KB to 10,000 listeners that don't keep it, from inputs and shares, within 100 MB (test/memory.stet).
+- They check that repeated bursts of subscribers and requests don't keep adding to a network's memory (test/bursts.stet).
