@@ -121,7 +121,7 @@ To poll or retry without end, wait and then switch to the same stream again. For
 A loop with no wait, such as paging through a cache, runs all its rounds in one call. Its time grows in step with its rounds, unless it's in the table's last row, and it holds memory for each until the call returns. One that never ends isn't cut off, so the call never returns, and fills memory.
 
 ## Requests
-Each time that `Stream.request(value)` starts, it opens a request, and you get an order to start it. Do the work, and reply to its number. This second program is a search box that runs in real time and calls a server. It replaces the first one in src/main.stet.
+Each time that `Stream.request(value)` starts, it opens a request, and you get an order to start it. Do the work, and reply to its number. This second program is a search box that runs in real time and calls a server. It treats a wait that's interrupted as the box closing. Use it in place of the first one, in src/main.stet.
 
 ```stet
 import you/reactive { Answer, Network, Order, Stream }
@@ -135,7 +135,7 @@ type News = typed(Text) | found(Int, Text) | lost(Int) | none_yet | closed
 port Outside {
   start_search(number: Int, query: Str)
   cancel_search(number: Int)
-  wait(at_most: Duration?) -> News
+  wait(at_most: Duration?) within forever -> News
 }
 
 fn steps(_step: Step, values: [Text]) -> Answer<Text, Problem, Step> {
@@ -160,7 +160,8 @@ fn run() {
 
     // Only end or wait here, when every order and notification has been dealt with.
     if not network.is_subscribed(screen) { break }
-    news = Outside.wait(network.next_due().map(due => max(due - (Clock.monotonic() - started), 0s)))
+    at_most = network.next_due().map(due => max(due - (Clock.monotonic() - started), 0s))
+    news: News = if Outside.wait(at_most) is :ok(latest) { latest } else { :closed }
     network.advance_to(Clock.monotonic() - started, steps)
     match news {
       :typed(text) => network.push(box, text, steps)
@@ -190,10 +191,10 @@ StandIn is Outside {
 
   fn cancel_search(self, _number: Int) {}
 
-  fn wait(edit self, at_most: Duration?) -> News {
-    if not @news.is_empty() { return @news.remove(0) }
-    _ = tasks.sleep(at_most else return :closed)
-    :none_yet
+  fn wait(edit self, at_most: Duration?) -> Outside.wait {
+    if not @news.is_empty() { return :ok(@news.remove(0)) }
+    _ = tasks.sleep(at_most else return :ok(:closed))
+    :ok(:none_yet)
   }
 }
 

@@ -12,7 +12,7 @@ type News = typed(Text) | found(Int, Text) | lost(Int) | none_yet | closed
 port Outside {
   start_search(number: Int, query: Str)
   cancel_search(number: Int)
-  wait(at_most: Duration?) -> News
+  wait(at_most: Duration?) within forever -> News
 }
 
 fn steps(_step: Step, values: [Text]) -> Answer<Text, Problem, Step> {
@@ -37,7 +37,8 @@ fn run(build: fn(Texts) -> Texts) {
 
     // Only end or wait here, when every order and notification has been dealt with.
     if not network.is_subscribed(screen) { break }
-    news = Outside.wait(network.next_due().map(due => max(due - (Clock.monotonic() - started), 0s)))
+    at_most = network.next_due().map(due => max(due - (Clock.monotonic() - started), 0s))
+    news: News = if Outside.wait(at_most) is :ok(latest) { latest } else { :closed }
     network.advance_to(Clock.monotonic() - started, steps)
     match news {
       :typed(text) => network.push(box, text, steps)
@@ -197,12 +198,12 @@ FakeWorld is Outside {
 
   fn cancel_search(edit self, number: Int) { @log.push("cancel {@queries[number]}") }
 
-  fn wait(edit self, _at_most: Duration?) -> News {
+  fn wait(edit self, _at_most: Duration?) -> Outside.wait {
     @log.push("wait")
-    if @news.is_empty() { return :closed }
+    if @news.is_empty() { return :ok(:closed) }
     (time, news) = @news.remove(0)
     @elapsed = time
-    news
+    :ok(news)
   }
 }
 
